@@ -109,3 +109,64 @@ def encode(pack):
     body = MAGIC + string(pack.language) + struct.pack(">H", pack.screen_bytes)
     body += listed(pack.screens, screen)
     return body + struct.pack(">I", zlib.crc32(body))
+
+
+class _Reader:
+    def __init__(self, data):
+        self.data = data
+        self.at = 0
+
+    def take(self, size):
+        if size > len(self.data) - self.at:
+            raise BadPack("it ends too soon")
+        self.at += size
+        return self.data[self.at - size : self.at]
+
+    def number(self, size):
+        return int.from_bytes(self.take(size), "big")
+
+    def string(self):
+        try:
+            return self.take(self.number(4)).decode()
+        except UnicodeDecodeError:
+            raise BadPack("it has text that isn't UTF-8") from None
+
+    def listed(self, read):
+        return [read() for _ in range(self.number(4))]
+
+    def piece(self):
+        match self.take(1):
+            case b"W":
+                return self.string()
+            case b"V":
+                return Value(self.string(), self.number(2))
+        raise BadPack("it has an unknown kind of text")
+
+    def jump(self):
+        match self.take(1):
+            case b"S":
+                return self.number(4)
+            case b"A":
+                return self.string()
+        raise BadPack("it has an unknown kind of jump")
+
+    def choice(self):
+        return Choice(self.string(), self.listed(self.piece), self.jump())
+
+    def screen(self):
+        return Screen(self.listed(self.piece), self.listed(self.choice))
+
+
+def decode(data):
+    body, checksum = data[:-4], data[-4:]
+    if not body.startswith(MAGIC):
+        raise BadPack("it isn't a menu pack")
+    if struct.pack(">I", zlib.crc32(body)) != checksum:
+        raise BadPack("its checksum is wrong")
+
+    reader = _Reader(body[len(MAGIC) :])
+    pack = Pack(reader.string(), reader.number(2), reader.listed(reader.screen))
+    if reader.at != len(reader.data):
+        raise BadPack("it has bytes after its last screen")
+    paths(pack)
+    return pack
