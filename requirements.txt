@@ -1,0 +1,1 @@
+# files: legacy/pack_format.py legacy/menu_walker.py

@@ -1,0 +1,79 @@
+// One language's screens and jumps. legacy/pack_format.py describes the bytes.
+import crc
+import ./template { ByteLimit, Template }
+
+pub const more_key = "98"
+pub const back_key = "0"
+
+pub type Jump = screen(Size) | action(Text)
+pub data Choice { key: Text, label: Template, jump: Jump }
+pub data Screen { title: Template, choices: List<Choice> }
+
+// A customer starts at the first screen.
+pub data Pack { language: Text, screen_bytes: ByteLimit, screens: List<Screen> }
+
+// What a choice adds to its screen.
+pub fn line(key: Str, label: Template) -> Template {
+  var pieces: Template = [:words("\n{key} ")]
+  pieces.extend(label)
+  pieces
+}
+
+// All that the phone shows.
+pub fn Screen.text(self) -> Template {
+  var pieces = copy @title
+  for choice in @choices { pieces.append(line(choice.key, choice.label)) }
+  pieces
+}
+
+pub fn Pack.encode(self) -> List<u8> {
+  var out = copy "MPK1".bytes
+  put_string(edit out, @language)
+  out.put_be16(@screen_bytes)
+  out.put_be32(u32(@screens.size))
+  for screen in @screens {
+    put_template(edit out, screen.title)
+    out.put_be32(u32(screen.choices.size))
+    for choice in screen.choices { put_choice(edit out, choice) }
+  }
+
+  out.put_be32(crc.crc32(0, out))
+  out
+}
+
+fn put_choice(edit out: List<u8>, choice: Choice) {
+  put_string(edit out, choice.key)
+  put_template(edit out, choice.label)
+  match choice.jump {
+    :screen(index) => {
+      out.push('S')
+      out.put_be32(u32(index))
+    }
+    :action(name) => {
+      out.push('A')
+      put_string(edit out, name)
+    }
+  }
+}
+
+fn put_template(edit out: List<u8>, pieces: Template) {
+  out.put_be32(u32(pieces.size))
+  for piece in pieces {
+    match piece {
+      :words(words) => {
+        out.push('W')
+        put_string(edit out, words)
+      }
+      :value(value) => {
+        out.push('V')
+        put_string(edit out, value.name)
+        out.put_be16(value.max_bytes)
+      }
+    }
+  }
+}
+
+fn put_string(edit out: List<u8>, text: Str) {
+  out.put_be32(u32(text.size))
+  out.extend(text)
+}

@@ -1,0 +1,20 @@
+// The older Python menu walker. walker.py answers the port, by calling legacy/menu_walker.py.
+
+pub data Route { keys: List<Text>, action: Text }
+
+// An action ends the menu, so keys reach it even if some are left over.
+pub type Ending = action(Text) | screen | wrong_key
+
+pub data BadPack { reason: Text }
+
+pub port Walker {
+  // Every way to an action that visits no screen twice.
+  routes(pack: [u8]) readonly -> List<Route> fails BadPack
+
+  // Where each sequence of keys leads.
+  walk(pack: [u8], sequences: [List<Text>]) readonly -> List<Ending> fails BadPack
+    guarded claim if succeeds { result.size == sequences.size }
+
+  // Each screen as it's shown when every value is at its longest.
+  longest_screens(pack: [u8]) readonly -> List<Text> fails BadPack
+}
