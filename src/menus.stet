@@ -1,0 +1,107 @@
+// The menu file: the tree of menus and actions that all the languages share.
+import json { Json }
+import ./pack { back_key, more_key }
+import ./template { ByteLimit }
+
+// Names appear in reports, and a language's in the names of its files.
+pub type Name = Text where is_name(it), "must be letters, digits, _ or -"
+
+pub type Key = Text
+  where is_digits(it) and it != back_key and it != more_key,
+    "must be digits, and not 0 (Back) or 98 (More)"
+
+fn is_name(text: Str) -> Bool {
+  not text.is_empty() and text.bytes.all(c => c.is_letter() or c.is_digit() or c is '_' | '-')
+}
+
+fn is_digits(text: Str) -> Bool { not text.is_empty() and text.bytes.all(c => c.is_digit()) }
+
+pub data Menu { name: Name, items: List<Item> }
+pub data Item { key: Key, target: Target }
+pub type Target = action(Name) | menu(Menu)
+
+pub data Tree {
+  screen_bytes: ByteLimit,
+  languages: List<Name>,
+  values: Map<Text, ByteLimit>,
+  home: Menu,
+}
+
+pub data BadMenus { reason: Text }
+
+data TreeJson is Json {
+  screen_bytes: ByteLimit,
+  languages: List<Name>,
+  values: Map<Text, ByteLimit> = Map(),
+  choices: List<ItemJson>,
+}
+
+data ItemJson is Json { key: Key, action: Name?, menu: Name?, choices: List<ItemJson>? }
+
+pub fn parse(source: [u8]) -> Tree {
+  given = json.decode_strict<TreeJson>(source) catch e { fail BadMenus { reason: "{e}" } }
+  if given.languages.is_empty() { fail BadMenus { reason: "there are no languages" } }
+  if repeated(given.languages) is some(language) {
+    fail BadMenus { reason: "the language {language} is listed twice" }
+  }
+
+  Tree {
+    screen_bytes: given.screen_bytes,
+    languages: given.languages,
+    values: given.values,
+    home: build_menu("home", given.choices),
+  }
+}
+
+fn build_menu(name: Name, choices: [ItemJson]) -> Menu {
+  if choices.is_empty() { fail BadMenus { reason: "menu {name} has no choices" } }
+  if repeated(choices.map(choice => choice.key)) is some(key) {
+    fail BadMenus { reason: "menu {name} uses key {key} twice" }
+  }
+
+  var items = List<Item>()
+  for choice in choices {
+    target: Target = match (choice.action, choice.menu, choice.choices) {
+      (some(action), none, none) => :action(action)
+      (none, some(menu), some(inner)) => :menu(build_menu(menu, inner))
+      else => fail BadMenus {
+        reason: "key {choice.key} of menu {name} needs either an action, or a menu and its choices",
+      }
+    }
+
+    items.push(Item { key: choice.key, target })
+  }
+
+  Menu { name, items }
+}
+
+fn repeated(words: [Text]) -> Text? {
+  var seen = Set<Text>()
+  for word in words {
+    if seen.has(word) { return word }
+    seen.add(word)
+  }
+
+  none
+}
+
+// The name that the item's label has in the translations.
+pub fn Item.name(self) -> Str {
+  match @target {
+    :action(name) => name
+    :menu(menu) => menu.name
+  }
+}
+
+// The actions of this menu and of all those below it.
+pub fn Menu.actions(self) -> List<Text> {
+  var found = List<Text>()
+  for item in @items {
+    match item.target {
+      :action(name) => found.push(name)
+      :menu(menu) => found.append(menu.actions())
+    }
+  }
+
+  found
+}

@@ -1,0 +1,41 @@
+const example: [u8] = embed "../example/menu.json"
+
+// Why the example is refused once a part of it has been replaced.
+fn refusal(part: Str, replacement: Str) -> Text {
+  _ = parse(example.replace(part, replacement)) catch e { return e.reason }
+  "accepted"
+}
+
+test "the example is read as a tree" {
+  tree = parse(example)
+  expect tree.screen_bytes == 120 and tree.languages == ["en", "fr", "sw"]
+  expect tree.home.items.map(item => "{item.key} {item.name()}")
+    == ["1 balance", "2 send_money", "3 bills", "5 buy_airtime", "6 change_pin"]
+  expect tree.home.actions().join(" ")
+    == "balance send_money pay_electricity pay_water pay_school pay_television pay_insurance "
+      + "pay_rent buy_airtime change_pin"
+}
+
+test "a key is digits that nothing else in its menu uses" {
+  expect refusal(`"key": "1"`, each(`"key": "0"`, `"key": "98"`, `"key": ""`, `"key": "1*2"`))
+    == `"choices[0].key": must be digits, and not 0 (Back) or 98 (More)`
+  expect refusal(`"key": "4"`, `"key": "1"`) == "menu bills uses key 1 twice"
+}
+
+test "a choice is an action or a menu with something in it" {
+  balance = `"action": "balance"`
+  expect refusal(balance, each(`"menu": "a"`, `"action": "a", "choices": []`))
+    == "key 1 of menu home needs either an action, or a menu and its choices"
+  expect refusal(balance, `"menu": "a", "choices": []`) == "menu a has no choices"
+}
+
+test "each language is a plain name, and is listed once" {
+  expect refusal(`"fr"`, `"../fr"`) == `"languages[1]": must be letters, digits, _ or -`
+  expect refusal(`"fr"`, `"en"`) == "the language en is listed twice"
+  expect refusal(`"en", "fr", "sw"`, "") == "there are no languages"
+}
+
+test "a misspelled field, or a limit that a pack can't hold, is refused" {
+  expect refusal(`"values"`, `"value"`) == "line 4: value isn't allowed here. Did you mean values?"
+  expect refusal("120", each("0", "65536")).contains("screen_bytes")
+}
