@@ -1,0 +1,33 @@
+const menu_file: [u8] = embed "../example/menu.json"
+const english: [u8] = embed "../example/translations/en.json"
+
+// Why the English is refused once a part of it has been replaced.
+fn refusal(part: Str, replacement: Str) -> Text {
+  tree = menus.parse(menu_file) catch e { panic("{e.reason}") }
+  _ = parse(english.replace(part, replacement), tree) catch e { return e.reason }
+  "accepted"
+}
+
+test "titles and labels are found by name" {
+  translation = parse(english, menus.parse(menu_file))
+  expect translation.label("pay_water") == [:words("Water")]
+  expect template.longest_size(translation.title("home")) == 26
+}
+
+test "nothing may be left untranslated" {
+  expect refusal("pay_water", "pay_gas") == "the label of pay_water is missing"
+  expect refusal(`, "bills": "Pay bills" }`, "}") == "the title of bills is missing"
+  expect refusal(`"More"`, `" "`) == "the label of More is blank"
+}
+
+test "only a title may have a line break, and nothing may have another control character" {
+  expect refusal("Hello ", `Hello\n`) == "accepted"
+  expect refusal("Water", `Water\n7 Gas`) == "the label of pay_water has a line break"
+  expect refusal("Hello ", `Hello\r`) == "the title of home has a control character"
+}
+
+test "an inserted value has to be declared" {
+  expect refusal(`{name}`, `{nom}`)
+    == `the title of home inserts {nom}, which the menu file doesn't declare`
+  expect refusal(`{name}`, `{name`) == "the title of home has an unmatched brace"
+}
