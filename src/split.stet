@@ -59,6 +59,13 @@ pub fn cuts(lines: [Line], frame: Frame) -> List<Size>? {
   found
 }
 
+// The size of a line's page, if every line has a page to itself.
+pub fn size_alone(lines: [Line], frame: Frame, at: Size) -> Int {
+  back = if at > 0 or frame.has_parent { frame.back } else { 0 }
+  more = if at < lines.size - 1 { frame.more } else { 0 }
+  frame.title + lines[at].bytes + more + back
+}
+
 // The pages from this one on are all alike: they have a Back, and nothing is pinned to them.
 spec fn is_free(lines: [Line], page: Int) -> Bool {
   page >= 1 and every line in lines {

@@ -1,0 +1,77 @@
+// Turns the menu tree into one language's screens, with their More and Back choices.
+import ./menus { Menu, Name, Tree }
+import ./pack { Choice, Jump, Pack, Screen, back_key, more_key }
+import ./split { Frame, Line }
+import ./template { ByteLimit, Template, longest_size }
+import ./translations { Translation }
+
+pub data NoLayout { reason: Text }
+
+pub fn lay_out(tree: Tree, language: Name, words: Translation) -> Pack {
+  var built = Pack { language, screen_bytes: tree.screen_bytes, screens: [] }
+  add_menu(edit built, tree.home, none, words)
+  built
+}
+
+// Adds the menu's pages, and then those of the menus below it. `parent` is the screen that offers
+// this menu.
+fn add_menu(edit built: Pack, menu: Menu, parent: Size?, words: Translation) {
+  cuts = cut_menu(menu, built.screen_bytes, parent is not none, words)
+  first = built.screens.size
+  page_count = cuts.size - 1
+  built.screens.grow_by(page_count, Screen { title: words.title(menu.name), choices: [] })
+
+  for page in 0..page_count {
+    here = first + page
+    var choices = List<Choice>()
+    for item in menu.items[cuts[page]..cuts[page + 1]] {
+      jump: Jump = match item.target {
+        :action(name) => :action(name)
+        :menu(inner) => {
+          inner_first = built.screens.size
+          add_menu(edit built, inner, here, words)
+          :screen(inner_first)
+        }
+      }
+
+      choices.push(Choice { key: item.key, label: words.label(item.name()), jump })
+    }
+
+    if page < page_count - 1 {
+      choices.push(Choice { key: more_key, label: words.more, jump: :screen(here + 1) })
+    }
+
+    previous: Size? = if page > 0 { here - 1 } else { parent }
+    if previous is some(index) {
+      choices.push(Choice { key: back_key, label: words.back, jump: :screen(index) })
+    }
+
+    built.screens[here].choices = choices
+  }
+}
+
+fn line_size(key: Str, label: Template) -> Size { longest_size(pack.line(key, label)) }
+
+fn cut_menu(menu: Menu, limit: ByteLimit, has_parent: Bool, words: Translation) -> List<Size> {
+  frame = Frame {
+    limit,
+    title: longest_size(words.title(menu.name)),
+    more: line_size(more_key, words.more),
+    back: line_size(back_key, words.back),
+    has_parent,
+  }
+
+  lines = menu.items.map(item => Line { bytes: line_size(item.key, words.label(item.name())) })
+  split.cuts(lines, frame) else fail too_long(menu, lines, frame)
+}
+
+// If each choice fitted on a page of its own, there would be a split. So blame the longest.
+fn too_long(menu: Menu, lines: [Line], frame: Frame) -> NoLayout {
+  sizes = List.filled_by(lines.size, at => split.size_alone(lines, frame, at))
+  worst = sizes.find_max_by(size => size) else panic("a menu has a choice")
+  name = menu.items[worst].name()
+  NoLayout {
+    reason: "menu {menu.name} can't be split to fit {frame.limit} bytes: "
+      + "a screen with only {name} takes {sizes[worst]}",
+  }
+}

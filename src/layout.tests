@@ -1,0 +1,41 @@
+import ./walker { Walker }
+
+const menu_file: [u8] = embed "../example/menu.json"
+const french: [u8] = embed "../example/translations/fr.json"
+
+fn french_pack(screen_bytes: ByteLimit) -> Pack {
+  tree = Tree { ..menus.parse(menu_file), screen_bytes }
+  lay_out(tree, "fr", translations.parse(french, tree))
+}
+
+test "long menus are split, and their choices keep their keys" {
+  home = "Bonjour xxxxxxxxxxxxxxxxxxxx"
+  expect Walker.longest_screens(french_pack(120).encode()) == [
+    "{home}\n1 Solde\n2 Envoyer de l'argent\n3 Payer une facture\n5 Acheter du crédit\n98 Suite",
+    "{home}\n6 Changer le code secret\n0 Retour",
+    "Payer une facture\n1 Électricité\n2 Eau\n3 Frais de scolarité\n4 Télévision\n"
+      + "5 Assurance maladie\n6 Loyer\n0 Retour",
+  ]
+}
+
+fn jumps(screen: Screen) -> Text {
+  described = screen.choices.map(choice => match choice.jump {
+    :screen(index) => "{choice.key}>{index}"
+    :action(_) => choice.key
+  })
+
+  described.join(" ")
+}
+
+test "Back leads to the page that offered the menu, or else to the page before" {
+  home = ["1 2 98>1", "3>4 98>2 0>0", "5 98>3 0>1", "6 0>2"]
+  bills = ["1 2 98>5 0>1", "3 4 98>6 0>4", "5 6 0>5"]
+  expect french_pack(75).screens.map(jumps).join(", ") == "{home.join(", ")}, {bills.join(", ")}"
+}
+
+test "a choice that fits on no screen is named" {
+  _ = french_pack(67)
+  expect french_pack(66) fails NoLayout {
+    reason: "menu home can't be split to fit 66 bytes: a screen with only send_money takes 68",
+  }
+}
