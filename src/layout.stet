@@ -38,12 +38,12 @@ fn add_menu(edit built: Pack, menu: Menu, parent: Size?, words: Translation) {
     }
 
     if page < page_count - 1 {
-      choices.push(Choice { key: more_key, label: words.more, jump: :screen(here + 1) })
+      choices.push(Choice { key: more_key, label: copy words.more, jump: :screen(here + 1) })
     }
 
     previous: Size? = if page > 0 { here - 1 } else { parent }
     if previous is some(index) {
-      choices.push(Choice { key: back_key, label: words.back, jump: :screen(index) })
+      choices.push(Choice { key: back_key, label: copy words.back, jump: :screen(index) })
     }
 
     built.screens[here].choices = choices
