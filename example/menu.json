@@ -2,6 +2,7 @@
   "screen_bytes": 120,
   "languages": ["en", "fr", "sw"],
   "values": { "name": 20 },
+  "pins": { "1": "balance", "3*2": "pay_water", "3*98*4": "pay_television" },
   "choices": [
     { "key": "1", "action": "balance" },
     { "key": "2", "action": "send_money" },

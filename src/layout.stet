@@ -61,8 +61,20 @@ fn cut_menu(menu: Menu, limit: ByteLimit, has_parent: Bool, words: Translation) 
     has_parent,
   }
 
-  lines = menu.items.map(item => Line { bytes: line_size(item.key, words.label(item.name())) })
-  split.cuts(lines, frame) else fail too_long(menu, lines, frame)
+  lines = menu.items.map(item => Line {
+    bytes: line_size(item.key, words.label(item.name())),
+    page: item.pinned?.page,
+  })
+
+  if split.cuts(lines, frame) is some(cuts) { return cuts }
+
+  unpinned = lines.map(line => Line { bytes: line.bytes })
+  if split.cuts(unpinned, frame) is none { fail too_long(menu, lines, frame) }
+
+  pins = menu.items.filter_map(item => item.pinned.map(pinned => copy pinned.by)).join(", ")
+  fail NoLayout {
+    reason: "menu {menu.name} can't be split to fit {frame.limit} bytes and keep its pins: {pins}",
+  }
 }
 
 // If each choice fitted on a page of its own, there would be a split. So blame the longest.

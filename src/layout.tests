@@ -3,8 +3,10 @@ import ./walker { Walker }
 const menu_file: [u8] = embed "../example/menu.json"
 const french: [u8] = embed "../example/translations/fr.json"
 
-fn french_pack(screen_bytes: ByteLimit) -> Pack {
-  tree = Tree { ..menus.parse(menu_file), screen_bytes }
+const example_pins = `"1": "balance", "3*2": "pay_water", "3*98*4": "pay_television"`
+
+fn french_pack(screen_bytes: ByteLimit, pins: Str = "") -> Pack {
+  tree = Tree { ..menus.parse(menu_file.replace(example_pins, pins)), screen_bytes }
   lay_out(tree, "fr", translations.parse(french, tree))
 }
 
@@ -37,5 +39,26 @@ test "a choice that fits on no screen is named" {
   _ = french_pack(67)
   expect french_pack(66) fails NoLayout {
     reason: "menu home can't be split to fit 66 bytes: a screen with only send_money takes 68",
+  }
+}
+
+test "a pinned More is kept even where the menu would fit without it" {
+  expect french_pack(999).screens.map(jumps).join(", ") == "1 2 3>1 5 6, 1 2 3 4 5 6 0>0"
+  expect french_pack(999, example_pins).screens.map(jumps).join(", ")
+    == "1 2 3>1 5 6, 1 2 3 98>2 0>0, 4 5 6 0>1"
+}
+
+test "a pin holds each menu on its way in place" {
+  expect french_pack(999, `"98*3*98*98*6": "pay_rent"`).screens.map(jumps).join(", ")
+    == "1 2 98>1, 3>2 5 6 0>0, 1 2 3 4 98>3 0>1, 5 98>4 0>2, 6 0>3"
+}
+
+test "pins that no split can keep are named" {
+  expect french_pack(75, example_pins) fails NoLayout {
+    reason: "menu home can't be split to fit 75 bytes and keep its pins: 1, 3*98*4",
+  }
+
+  expect french_pack(999, `"98*1": "balance"`) fails NoLayout {
+    reason: "menu home can't be split to fit 999 bytes and keep its pins: 98*1",
   }
 }

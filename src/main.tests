@@ -34,10 +34,11 @@ fn expect_failure(arguments: Str, exit_code: Int, message: Str) {
 test "each language gets a pack that the old walker can play" with scenarios {
   with_example(() => {
     expect run_command(write_new)
-      == CommandResult { stdout: "en: 2 screens\nfr: 3 screens\nsw: 2 screens\n" }
+      == CommandResult { stdout: "en: 3 screens\nfr: 4 screens\nsw: 3 screens\n" }
     for language in ["en", "fr", "sw"] {
       written = read_file_bytes("new/{language}.pack") else panic("no pack")
-      expect Walker.walk(written, [["3", "2"]]) == [:action("pay_water")]
+      expect Walker.walk(written, [["3", "2"], ["3", "98", "4"]])
+        == [:action("pay_water"), :action("pay_television")]
     }
   })
 }
@@ -48,6 +49,21 @@ test "if the last language is refused, no pack is written" with scenarios {
     expect_failure(write_new, 1, "refused: sw: the label of pay_rent is missing")
     remove_file("words/sw.json")
     expect_failure(write_new, 2, `"words/sw.json": no such file or folder`)
+  })
+}
+
+test "a translation that pushes a pinned choice off its screen is refused" with scenarios {
+  with_example(() => {
+    // With 61 bytes in this label, the home screen takes exactly 120 as far as key 3.
+    write_file("words/sw.json", swahili.replace("Tuma pesa", "a".repeat(61)))
+    expect run_command("menu.json words --out full").exit_code == 0
+
+    write_file("words/sw.json", swahili.replace("Tuma pesa", "a".repeat(62)))
+    expect_failure(
+      write_new,
+      1,
+      "refused: sw: menu home can't be split to fit 120 bytes and keep its pins: 1, 3*98*4",
+    )
   })
 }
 

@@ -17,14 +17,21 @@ fn is_name(text: Str) -> Bool {
 fn is_digits(text: Str) -> Bool { not text.is_empty() and text.bytes.all(c => c.is_digit()) }
 
 pub data Menu { name: Name, items: List<Item> }
-pub data Item { key: Key, target: Target }
+pub data Item { key: Key, target: Target, pinned: Pinned? = none }
 pub type Target = action(Name) | menu(Menu)
+
+// Keys that customers have memorized, and the action that they have to reach.
+pub data Pin { keys: List<Text>, action: Name }
+
+// The page of its menu, from 0, that a pin needs an item to be on. `by` is that pin's keys.
+pub data Pinned { page: Size, by: Text }
 
 pub data Tree {
   screen_bytes: ByteLimit,
   languages: List<Name>,
   values: Map<Text, ByteLimit>,
   home: Menu,
+  pins: List<Pin>,
 }
 
 pub data BadMenus { reason: Text }
@@ -34,6 +41,7 @@ data TreeJson is Json {
   languages: List<Name>,
   values: Map<Text, ByteLimit> = Map(),
   choices: List<ItemJson>,
+  pins: Map<Text, Name> = Map(),
 }
 
 data ItemJson is Json { key: Key, action: Name?, menu: Name?, choices: List<ItemJson>? }
@@ -45,11 +53,19 @@ pub fn parse(source: [u8]) -> Tree {
     fail BadMenus { reason: "the language {language} is listed twice" }
   }
 
+  var home = build_menu("home", given.choices), pins = List<Pin>()
+  for dialed, action in given.pins {
+    pin = Pin { keys: dialed.split('*').map(key => Text(key)), action }
+    home.place_pin(pin, 0)
+    pins.push(pin)
+  }
+
   Tree {
     screen_bytes: given.screen_bytes,
     languages: given.languages,
     values: given.values,
-    home: build_menu("home", given.choices),
+    home,
+    pins,
   }
 }
 
@@ -73,6 +89,37 @@ fn build_menu(name: Name, choices: [ItemJson]) -> Menu {
   }
 
   Menu { name, items }
+}
+
+// Follows a pin's keys from position `from`, and marks the page that each item on the way needs.
+fn Menu.place_pin(edit self, pin: Pin, from: Size) {
+  page = pin.keys[from..].find_where(key => key != more_key)
+    else fail pin.refusal("ends at menu {@name}, before any action")
+  key = pin.keys[from + page]
+  if key == back_key {
+    fail pin.refusal("presses Back, so pin the direct route instead")
+  }
+
+  at = @items.find_where(item => item.key == key)
+    else fail pin.refusal("presses \"{key}\", which isn't a key of menu {@name}")
+  edit item = @items[at]
+  if item.pinned is some(other) and other.page != page {
+    fail pin.refusal("and pin {other.by} need {item.name()} on different screens")
+  }
+
+  item.pinned = Pinned { page, by: pin.keys.join("*") }
+  next = from + page + 1
+  match edit item.target {
+    :menu(inner) => inner.place_pin(pin, next)
+    :action(name) => {
+      if next < pin.keys.size { fail pin.refusal("reaches {name} before its last key") }
+      if name != pin.action { fail pin.refusal("reaches {name}, and not {pin.action}") }
+    }
+  }
+}
+
+fn Pin.refusal(self, problem: Str) -> BadMenus {
+  BadMenus { reason: "pin {@keys.join("*")} {problem}" }
 }
 
 fn repeated(words: [Text]) -> Text? {

@@ -39,3 +39,17 @@ test "a misspelled field, or a limit that a pack can't hold, is refused" {
   expect refusal(`"values"`, `"value"`) == "line 4: value isn't allowed here. Did you mean values?"
   expect refusal("120", each("0", "65536")).contains("screen_bytes")
 }
+
+test "a pin has to end at its own action" {
+  expect refusal("3*2", "3*1") == "pin 3*1 reaches pay_electricity, and not pay_water"
+  expect refusal("3*2", "3*2*1") == "pin 3*2*1 reaches pay_water before its last key"
+  expect refusal("3*2", "3*98") == "pin 3*98 ends at menu bills, before any action"
+  expect refusal("3*2", "3*7") == `pin 3*7 presses "7", which isn't a key of menu bills`
+  expect refusal("3*2", "*3*2") == `pin *3*2 presses "", which isn't a key of menu home`
+  expect refusal("3*2", "3*0*3*2") == "pin 3*0*3*2 presses Back, so pin the direct route instead"
+}
+
+test "two pins can't disagree" {
+  expect refusal("3*2", "98*3*2") == "pin 3*98*4 and pin 98*3*2 need bills on different screens"
+  expect refusal(`"3*2"`, `"1"`).ends_with("appears twice")
+}
