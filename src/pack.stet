@@ -26,6 +26,24 @@ pub fn Screen.text(self) -> Template {
   pieces
 }
 
+// Where a key leads from a screen, if that screen has it.
+pub fn Pack.press(self, from: Size, key: Str) -> Jump? {
+  screen = try @screens.get(from)
+  choice = try screen.choices.first_where(choice => choice.key == key)
+  choice.jump
+}
+
+// Whether these keys, from the first screen, reach this action with the last of them.
+pub fn Pack.leads_to(self, keys: [Text], action: Str) -> Bool {
+  var place: Jump = :screen(0)
+  for key in keys {
+    :screen(from) = place else return false
+    place = @press(from, key) else return false
+  }
+
+  place is :action(reached) and reached == action
+}
+
 pub fn Pack.encode(self) -> List<u8> {
   var out = copy "MPK1".bytes
   put_string(edit out, @language)
