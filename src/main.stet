@@ -7,8 +7,12 @@ import io
 import system
 import ./layout
 import ./menus { Name, Tree }
-import ./pack { Pack }
+import ./rehearsal
+import ./rules { Approved, Promises }
 import ./translations
+
+// Only `save` writes files, and it takes only packs that have been approved.
+claim never uses files except [files.read, save]
 
 // Writes the menus for basic phones, as a pack for each language.
 data Options {
@@ -28,21 +32,25 @@ fn read(path: Path) -> List<u8> {
   io.read(path) catch e { fail Failure.unreadable("{e}") }
 }
 
-fn build(tree: Tree, language: Name, folder: Path) -> Pack {
+fn build(tree: Tree, language: Name, folder: Path) -> Approved {
   source = read("{folder}/{language}.json")
   words = translations.parse(source, tree) catch e {
     fail Failure.refused("{language}: {e.reason}")
   }
 
-  layout.lay_out(tree, language, words) catch e { fail Failure.refused("{language}: {e.reason}") }
+  candidate = layout.lay_out(tree, language, words) catch e {
+    fail Failure.refused("{language}: {e.reason}")
+  }
+
+  rehearsal.rehearse(candidate, Promises.of(tree))
 }
 
 // The folder appears whole or not at all, and never takes the place of another.
-fn save(out: Path, packs: [Pack]) {
+fn save(out: Path, packs: [Approved]) {
   options = system.TreeOptions { max_total_bytes: Size.largest(), mode: 0o666 }
   file_trees.save_tree_with(out, options, (edit folder) => {
     for each in packs {
-      folder.add_file("{each.language}.pack", fill: add => add(each.encode()))
+      folder.add_file("{each.pack.language}.pack", fill: add => add(each.pack.encode()))
     }
   }) catch e {
     fail Failure.unwritten(e.operator_message())
@@ -53,10 +61,10 @@ fn run(options: Options) {
   source = read(options.menu.path())
   tree = menus.parse(source) catch e { fail Failure.refused("{options.menu}: {e.reason}") }
 
-  var packs = List<Pack>(), report = ""
+  var packs = List<Approved>(), report = ""
   for language in tree.languages {
     built = build(tree, language, options.translations.path())
-    report.add("{language}: {built.screens.size.with_noun("screen", "screens")}\n")
+    report.add("{language}: {built.pack.screens.size.with_noun("screen", "screens")}\n")
     packs.push(built)
   }
 
