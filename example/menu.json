@@ -3,6 +3,7 @@
   "languages": ["en", "fr", "sw"],
   "values": { "name": 20 },
   "pins": { "1": "balance", "3*2": "pay_water", "3*98*4": "pay_television" },
+  "retired": ["order_cheques"],
   "choices": [
     { "key": "1", "action": "balance" },
     { "key": "2", "action": "send_money" },

@@ -1,12 +1,15 @@
-// menupacks MENU TRANSLATIONS --out FOLDER
+// menupacks MENU TRANSLATIONS --out FOLDER [--previous FOLDER]
 //
-// Writes a menu pack for each language, or else none.
+// Writes a menu pack for each language, or else none, and reports how their routes have changed.
 import cli
 import file_trees
 import io
+import printf
 import system
+import ./comparison
 import ./layout
 import ./menus { Name, Tree }
+import ./pack { Pack }
 import ./rehearsal
 import ./rules { Approved, Promises }
 import ./translations
@@ -19,10 +22,14 @@ data Options {
   menu: cli.File,          // the menu tree, in JSON
   translations: cli.File,  // a folder with a LANGUAGE.json for each language
   out: cli.File,           // a new folder, which gets a LANGUAGE.pack for each language
+  previous: cli.File?,     // the folder of packs that customers use now, to compare routes with
 }
 
 Options is cli.Cli {
-  menu as "MENU", translations as "TRANSLATIONS", out as "--out FOLDER"
+  menu as "MENU",
+  translations as "TRANSLATIONS",
+  out as "--out FOLDER",
+  previous as "--previous FOLDER"
 }
 
 // Each holds the message for the user.
@@ -45,6 +52,37 @@ fn build(tree: Tree, language: Name, folder: Path) -> Approved {
   rehearsal.rehearse(candidate, Promises.of(tree))
 }
 
+// Each language's pack in a folder.
+fn read_packs(folder: Path) -> Map<Text, List<u8>> {
+  names = io.list_names(folder) catch e { fail Failure.unreadable("{e}") }
+
+  var packs = Map<Text, List<u8>>()
+  for name in names {
+    if name.strip_suffix(".pack") is some(language) { packs[language] = read("{folder}/{name}") }
+  }
+
+  if packs.is_empty() { fail Failure.unreadable("the previous folder has no packs") }
+  packs
+}
+
+// Compares a pack with the previous one, and returns its part of the report.
+fn review(built: Pack, previous: [u8]?, retired: Set<Text>) -> Text {
+  heading = "{built.language}: {built.screens.size.with_noun("screen", "screens")}"
+  old_bytes = previous else return "{heading}, no previous pack\n"
+  found = comparison.compare(old_bytes, built.encode()) catch e {
+    fail Failure.unreadable("the previous {built.language}.pack can't be read: {e.reason}")
+  }
+
+  lost = found.lost_actions(retired)
+  if not lost.is_empty() {
+    fail Failure.refused(
+      "{built.language}: these actions are gone, and aren't listed as retired: {lost.join(", ")}"
+    )
+  }
+
+  "{heading}, {found.summary()}\n{found.details()}"
+}
+
 // The folder appears whole or not at all, and never takes the place of another.
 fn save(out: Path, packs: [Approved]) {
   options = system.TreeOptions { max_total_bytes: Size.largest(), mode: 0o666 }
@@ -61,11 +99,23 @@ fn run(options: Options) {
   source = read(options.menu.path())
   tree = menus.parse(source) catch e { fail Failure.refused("{options.menu}: {e.reason}") }
 
+  previous = if options.previous is some(folder) {
+    read_packs(folder.path())
+  } else {
+    Map<Text, List<u8>>()
+  }
+
   var packs = List<Approved>(), report = ""
   for language in tree.languages {
     built = build(tree, language, options.translations.path())
-    report.add("{language}: {built.pack.screens.size.with_noun("screen", "screens")}\n")
+    report.add(review(built.pack, previous.get(language), tree.retired))
     packs.push(built)
+  }
+
+  for language, _ in previous {
+    if not tree.languages.any(listed => listed[..] == language) {
+      report.add("{printf.replace_control_chars(language)}: dropped, with all of its routes\n")
+    }
   }
 
   save(options.out.path(), packs)

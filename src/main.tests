@@ -33,8 +33,11 @@ fn expect_failure(arguments: Str, exit_code: Int, message: Str) {
 
 test "each language gets a pack that the old walker can play" with scenarios {
   with_example(() => {
-    expect run_command(write_new)
-      == CommandResult { stdout: "en: 3 screens\nfr: 4 screens\nsw: 3 screens\n" }
+    expect run_command(write_new) == CommandResult {
+      stdout: "en: 3 screens, no previous pack\nfr: 4 screens, no previous pack\n"
+        + "sw: 3 screens, no previous pack\n",
+    }
+
     for language in ["en", "fr", "sw"] {
       written = read_file_bytes("new/{language}.pack") else panic("no pack")
       expect Walker.walk(written, [["3", "2"], ["3", "98", "4"]])
@@ -71,6 +74,54 @@ test "a wrong menu file is refused" with scenarios {
   with_example(() => {
     write_file("menu.json", menu_file.replace(`"key": "5"`, `"key": "1"`))
     expect_failure(write_new, 1, "refused: menu.json: menu home uses key 1 twice")
+  })
+}
+
+test "each language's routes are compared with its own previous pack" with scenarios {
+  with_example(() => {
+    expect run_command("menu.json words --out old").exit_code == 0
+    write_file("menu.json", menu_file.replace(`"sw"`, `"de"`))
+    write_file("words/de.json", english)
+    write_file("old/zu copy.pack", "")
+    write_file("words/fr.json", french.replace("Changer le code secret", "Code"))
+    expect run_command("{write_new} --previous old").stdout == """
+      en: 3 screens, 10 of 10 routes kept
+      fr: 3 screens, 9 of 10 routes kept
+        changed: 98*6 reached change_pin, and now has a wrong key; change_pin is at 6
+      de: 3 screens, no previous pack
+      sw: dropped, with all of its routes
+      zu copy: dropped, with all of its routes
+
+      """
+  })
+}
+
+test "an action of the previous packs may only go if it's retired" with scenarios {
+  with_example(() => {
+    expect run_command("menu.json words --out old").exit_code == 0
+    without_airtime = menu_file.replace(`{ "key": "5", "action": "buy_airtime" },`, "")
+    write_file("menu.json", without_airtime)
+    expect_failure(
+      "{write_new} --previous old",
+      1,
+      "refused: en: these actions are gone, and aren't listed as retired: buy_airtime",
+    )
+
+    write_file("menu.json", without_airtime.replace("order_cheques", "buy_airtime"))
+    expect run_command("{write_new} --previous old").stdout.contains("buy_airtime is gone")
+  })
+}
+
+test "previous packs that can't be compared stop the run" with scenarios {
+  with_example(() => {
+    expect_failure("{write_new} --previous old", 2, `"old": no such file or folder`)
+    expect_failure("{write_new} --previous words", 2, "the previous folder has no packs")
+    write_file("old/sw.pack", "MPK1 and no more")
+    expect_failure(
+      "{write_new} --previous old",
+      2,
+      "the previous sw.pack can't be read: its checksum is wrong",
+    )
   })
 }
 

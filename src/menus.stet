@@ -32,6 +32,7 @@ pub data Tree {
   values: Map<Text, ByteLimit>,
   home: Menu,
   pins: List<Pin>,
+  retired: Set<Text>,  // Actions of the previous packs that are meant to go.
 }
 
 pub data BadMenus { reason: Text }
@@ -42,6 +43,7 @@ data TreeJson is Json {
   values: Map<Text, ByteLimit> = Map(),
   choices: List<ItemJson>,
   pins: Map<Text, Name> = Map(),
+  retired: List<Text> = [],
 }
 
 data ItemJson is Json { key: Key, action: Name?, menu: Name?, choices: List<ItemJson>? }
@@ -66,6 +68,7 @@ pub fn parse(source: [u8]) -> Tree {
     values: given.values,
     home,
     pins,
+    retired: Set.of(given.retired),
   }
 }
 

@@ -21,7 +21,20 @@ expect_text() {
 project=$(dirname "$0")/..
 example=$project/example
 
-expect_exit 0 "$PROGRAM" "$example/menu.json" "$example/translations" --out new
+# The command takes over from a pack that the older writer made.
+mkdir old
+python3 -B "$project/legacy/pack_writer.py" "$example/old-screens-en.json" old/en.pack
+expect_exit 0 "$PROGRAM" "$example/menu.json" "$example/translations" --previous old --out new
+diff - out <<'END'
+en: 3 screens, 7 of 8 routes kept
+  changed: 4 reached order_cheques, and now has a wrong key; order_cheques is gone
+  new: 5 reaches buy_airtime
+  new: 6 reaches change_pin
+  new: 3*98*6 reaches pay_rent
+fr: 4 screens, no previous pack
+sw: 3 screens, no previous pack
+END
+
 expect_exit 0 python3 -B "$project/legacy/menu_walker.py" new/sw.pack name=Amina
 expect_text out 'Karibu Amina'
 

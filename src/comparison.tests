@@ -1,0 +1,49 @@
+import ./pack { Choice, Jump, Pack, Screen }
+
+// Encodes screens written as "1=action 2>screen", with a comma between screens.
+fn packed(screens: Str) -> List<u8> {
+  built =
+    screens.split(',').map(screen => Screen { title: [], choices: screen.words().map(choice) })
+  Pack { language: "en", screen_bytes: 160, screens: built }.encode()
+}
+
+fn choice(written: Str) -> Choice {
+  jump: Jump = if written[1] == '=' { :action(written[2..]) } else { :screen(written[2] - '0') }
+  Choice { key: written[..1], label: [], jump }
+}
+
+fn details(previous: Str, next: Str) -> Text { compare(packed(previous), packed(next)).details() }
+
+test "the same routes are kept, however the screens are numbered" {
+  found = compare(packed("1>1 2>2, 1=a 0>0, 1=b 0>0"), packed("1>2 2>1, 1=b 0>0, 1=a 0>0"))
+  expect found.summary() == "2 of 2 routes kept" and found.details() == ""
+}
+
+test "keys that now reach another action stand out" {
+  expect details("1=a 2=b", "1=b 2=a")
+    == "  WRONG ACTION: 1 reached a, and now reaches b; a is at 2\n"
+      + "  WRONG ACTION: 2 reached b, and now reaches a; b is at 1\n"
+  expect details("1>1 2=b, 1=a", "1=b 2=b")
+    == "  WRONG ACTION: 1*1 reached a, and now reaches b; a is gone\n"
+}
+
+test "each other way that a route can change is described" {
+  expect details("1=a", "1>1, 2=a")
+    == "  changed: 1 reached a, and now stops at a menu; a is at 1*2\n"
+  expect details("1>1, 2=a", "1=a")
+    == "  changed: 1*2 reached a, and now reaches it before the last key; a is at 1\n"
+  expect details("1=a", "2=b")
+    == "  changed: 1 reached a, and now has a wrong key; a is gone\n  new: 2 reaches b\n"
+}
+
+test "a lost shortcut is reported, though its action is still where it was" {
+  found = compare(packed("1>1 2=a, 1=a"), packed("1>1, 1=a"))
+  expect found.summary() == "1 of 2 routes kept"
+  expect found.details() == "  changed: 2 reached a, and now has a wrong key; a is at 1*1\n"
+}
+
+test "an action is lost only if it's neither elsewhere nor retired" {
+  found = compare(packed("1=a 2=b 3=c 4=c 5=d"), packed("1=a 6=b"))
+  expect found.lost_actions(Set()) == ["c", "d"]
+  expect found.lost_actions(Set.of(["c"])) == ["d"]
+}
