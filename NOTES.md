@@ -14,3 +14,16 @@
 4. Back takes me to the screen that I came from.
 5. The bank gets a pack for every language or for none, and its previous packs are never touched.
 6. The bank is told of every route that no longer does what it did in the previous pack.
+
+## Other rules
+- A choice has the same key on whichever screen it lands, and that key works only on the screen that shows it. So a split can add or remove a More, but never makes a key mean another choice.
+- A key is any digits but 0 and 98. The first screen has no Back.
+- A menu is split only between choices, in their order, and each of its screens repeats the title. A title or a label is never shortened or split.
+- Early screens are as full as the pins allow. The previous packs don't affect the split, so pin a route to keep it.
+- A pin with More in it splits that menu in every language, even one where it would fit.
+- A pin can't press Back, and has to reach its action with its last key.
+- An action may be in several places in the tree. Menus and actions with the same name share their words.
+- Every title and label has to be translated and not blank. Unused translations are ignored.
+- Only a title may have a line break. No text may have another ASCII control character, or a brace that isn't part of a value.
+- A language that's in the previous folder but not in the menu file is reported as dropped, and its actions needn't be retired.
+- A run stops at the first problem that it finds.
