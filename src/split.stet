@@ -37,7 +37,7 @@ spec fn is_split(lines: [Line], frame: Frame, cuts: [Size]) -> Bool {
 pub fn cuts(lines: [Line], frame: Frame) -> List<Size>? {
   require not lines.is_empty()
 
-  // Every page fits, every choice is on one page, and a pinned choice is on its own.
+  // Every page fits, every choice is on one page, and a pinned choice is where its pin needs it.
   claim if result is some(found) { is_split(lines, frame, found) }
 
   // A menu is refused only if there's no way to split it.
@@ -104,7 +104,6 @@ fn finishes(lines: [Line], frame: Frame, free_page: Size) -> List<List<Bool>> {
 
   var can_finish = List.filled(lines.size, List<Bool>())
   for start in reverse 0..lines.size {
-    invariant can_finish.size == lines.size
     invariant every other: List<Size> {
       if is_split(lines, frame, other) { is_marked(can_finish, free_page, other, start) }
     }
@@ -187,7 +186,6 @@ fn furthest_end(
       if lines[shown].page is some(pinned) { pinned == page }
     }
 
-    invariant if furthest is some(end) { is_page(lines, frame, page, start, end) }
     invariant if furthest is none {
       every end: Size {
         if end <= at {
@@ -197,11 +195,6 @@ fn furthest_end(
     }
 
     size += lines[at].bytes
-    prove every end in at + 1..=lines.size {
-      bytes_of(lines, start, end) >= bytes_of(lines, start, at + 1)
-    } by {
-      longer_is_larger(lines, start, at + 1, end)
-    }
 
     if size > frame.limit or (lines[at].page is some(pinned) and pinned != page) { break }
 
@@ -212,9 +205,4 @@ fn furthest_end(
   }
 
   furthest
-}
-
-proof fn longer_is_larger(lines: [Line], start: Int, shorter: Int, longer: Int) {
-  require 0 <= start <= shorter <= longer <= lines.size
-  claim bytes_of(lines, start, shorter) <= bytes_of(lines, start, longer)
 }

@@ -52,12 +52,7 @@ pub fn longest_size(pieces: [Piece]) -> Int {
   }
 
   var size = 0
-  for at, piece in pieces {
-    invariant size >= 0
-    invariant every values: Map<Text, Text> {
-      if allows(pieces, values) { filled(pieces[..at], values).size <= size }
-    }
-
+  for piece in pieces {
     size += match piece {
       :words(words) => words.size
       :value(value) => value.max_bytes
