@@ -1,7 +1,7 @@
 // One language's words for the menu tree.
 import json { Json }
 import ./menus { Menu, Tree }
-import ./template { Template }
+import ./template { Piece, Template }
 
 // It has a title for each menu of the tree that it was read for, and a label for each item.
 pub type Translation {
@@ -9,6 +9,19 @@ pub type Translation {
   pub readonly back: Template,
   titles: Map<Text, Template> = Map(),
   labels: Map<Text, Template> = Map(),
+}
+  // No label takes a second line, which would look like another choice.
+  claim is_one_line(@more) and is_one_line(@back)
+  claim every _, label in @labels { is_one_line(label) }
+
+// Whether the words are free of all that Unicode breaks a line at: LF, VT, FF, CR, NEL, and the
+// line and paragraph separators.
+spec fn is_one_line(pieces: [Piece]) -> Bool {
+  every piece in pieces {
+    if piece is :words(words) {
+      every c in words.chars { Int(c) is not 0x0a..=0x0d | 0x85 | 0x2028 | 0x2029 }
+    }
+  }
 }
 
 pub data BadTranslation { reason: Text }
@@ -43,14 +56,16 @@ fn Translation.add_menu(edit self, menu: Menu, given: TranslationJson, tree: Tre
   }
 }
 
-// A second line in a label would look like another choice.
 fn read_label(text: Str?, subject: Str, tree: Tree) -> Template {
-  if text is some(label) and label.has('\n') {
+  label = read_text(text, subject, tree)
+  if label.any(piece => piece is :words(words) and words.chars.any(is_line_break)) {
     fail BadTranslation { reason: "{subject} has a line break" }
   }
 
-  read_text(text, subject, tree)
+  label
 }
+
+fn is_line_break(c: Char) -> Bool { c is '\n'..='\r' | '\u{85}' | '\u{2028}' | '\u{2029}' }
 
 fn read_text(given: Str?, subject: Str, tree: Tree) -> Template {
   text = given else fail BadTranslation { reason: "{subject} is missing" }

@@ -26,6 +26,18 @@ test "only a title may have a line break, and nothing may have another control c
   expect refusal("Hello ", `Hello\r`) == "the title of home has a control character"
 }
 
+test "Unicode's other line breaks are refused in a label too" {
+  line_break = each("\u{85}", "\u{2028}", "\u{2029}", `\u2028`)
+  expect refusal("Hello ", "Hello{line_break}") == "accepted"
+  expect refusal("Water", "Water{line_break}7 Gas") == "the label of pay_water has a line break"
+  expect refusal("More", "\{name}{line_break}") == "the label of More has a line break"
+  expect refusal("Back", "{line_break}Back") == "the label of Back has a line break"
+}
+
+test "a character that only shares bytes with a line break is accepted" {
+  expect refusal("Water", each("Å", "م", "…", "\u{2027}", "a\u{202f}b")) == "accepted"
+}
+
 test "an inserted value has to be declared" {
   expect refusal(`{name}`, `{nom}`)
     == `the title of home inserts {nom}, which the menu file doesn't declare`
