@@ -48,8 +48,51 @@ data TreeJson is Json {
 
 data ItemJson is Json { key: Key, action: Name?, menu: Name?, choices: List<ItemJson>? }
 
+// Whether the menu has these choices and no others, in their order, all the way down.
+spec fn has_choices(menu: Menu, choices: [ItemJson]) -> Bool {
+  menu.items.size == choices.size and every at, item in menu.items {
+    item.key == choices[at].key and match item.target {
+      :action(name) => choices[at].action == name and choices[at].choices is none
+      :menu(inner) => choices[at].menu == inner.name
+        and choices[at].action is none
+        and choices[at].choices is some(below)
+        and has_choices(inner, below)
+    }
+  }
+}
+
+// Whether the tree has all that the file lists, and nothing else.
+spec fn is_read_from(tree: Tree, given: TreeJson) -> Bool {
+  listed = given.pins.entry_list()
+  tree.screen_bytes == given.screen_bytes
+    and tree.languages == given.languages
+    and tree.values == given.values
+    and has_choices(tree.home, given.choices)
+    and tree.pins.size == listed.size
+    and every at, pin in tree.pins { is_pin(pin, listed[at].key, listed[at].value) }
+    and every action: Text { tree.retired.has(action) == given.retired.has(action) }
+}
+
+spec fn is_pin(pin: Pin, dialed: Str, action: Str) -> Bool {
+  keys = dialed.parts('*')
+  pin.action == action
+    and pin.keys.size == keys.size
+    and every at, key in pin.keys { key.bytes == keys[at] }
+}
+
 pub fn parse(source: [u8]) -> Tree {
-  given = json.decode_strict<TreeJson>(source) catch e { fail BadMenus { reason: "{e}" } }
+  claim if succeeds {
+    any json.decode_strict<TreeJson>(decoded, _, _) returned given {
+      decoded == source and is_read_from(result, given)
+    }
+  }
+
+  build_tree(json.decode_strict<TreeJson>(source) catch e { fail BadMenus { reason: "{e}" } })
+}
+
+fn build_tree(given: TreeJson) -> Tree {
+  claim if succeeds { is_read_from(result, given) }
+
   if given.languages.is_empty() { fail BadMenus { reason: "there are no languages" } }
   if repeated(given.languages) is some(language) {
     fail BadMenus { reason: "the language {language} is listed twice" }
@@ -73,6 +116,8 @@ pub fn parse(source: [u8]) -> Tree {
 }
 
 fn build_menu(name: Name, choices: [ItemJson]) -> Menu {
+  claim if succeeds { result.name == name and has_choices(result, choices) }
+
   if choices.is_empty() { fail BadMenus { reason: "menu {name} has no choices" } }
   if repeated(choices.map(choice => choice.key)) is some(key) {
     fail BadMenus { reason: "menu {name} uses key {key} twice" }
@@ -96,6 +141,12 @@ fn build_menu(name: Name, choices: [ItemJson]) -> Menu {
 
 // Follows a pin's keys from position `from`, and marks the page that each item on the way needs.
 fn Menu.place_pin(edit self, pin: Pin, from: Size) {
+  // It changes nothing but those marks.
+  claim @name == old @name
+  claim every choices: List<ItemJson> {
+    if has_choices(old self, choices) { has_choices(self, choices) }
+  }
+
   page = pin.keys[from..].find_where(key => key != more_key)
     else fail pin.refusal("ends at menu {@name}, before any action")
   key = pin.keys[from + page]
@@ -143,8 +194,19 @@ pub fn Item.name(self) -> Str {
   }
 }
 
-// The actions of this menu and of all those below it.
+// Whether the action is in this menu, or in one below it.
+pub spec fn Menu.offers(self, action: Str) -> Bool {
+  any item in @items {
+    match item.target {
+      :action(name) => name == action
+      :menu(inner) => inner.offers(action)
+    }
+  }
+}
+
 pub fn Menu.actions(self) -> List<Text> {
+  claim every action: Text { result.has(action) == @offers(action) }
+
   var found = List<Text>()
   for item in @items {
     match item.target {
