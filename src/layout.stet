@@ -8,6 +8,10 @@ import ./translations { Translation }
 pub data NoLayout { reason: Text }
 
 pub fn lay_out(tree: Tree, language: Name, words: Translation) -> Pack {
+  claim if succeeds {
+    result.language == language and result.screen_bytes == tree.screen_bytes
+  }
+
   var built = Pack { language, screen_bytes: tree.screen_bytes, screens: [] }
   add_menu(edit built, tree.home, none, words)
   built
@@ -16,6 +20,8 @@ pub fn lay_out(tree: Tree, language: Name, words: Translation) -> Pack {
 // Adds the menu's pages, and then those of the menus below it. `parent` is the screen that offers
 // this menu.
 fn add_menu(edit built: Pack, menu: Menu, parent: Size?, words: Translation) {
+  claim built.language == old built.language and built.screen_bytes == old built.screen_bytes
+
   cuts = cut_menu(menu, built.screen_bytes, parent is not none, words)
   first = built.screens.size
   page_count = cuts.size - 1

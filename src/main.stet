@@ -11,11 +11,16 @@ import ./layout
 import ./menus { Name, Tree }
 import ./pack { Pack }
 import ./rehearsal
-import ./rules { Approved, Promises }
+import ./rules { Approved }
 import ./translations
 
 // Only `save` writes files, and it takes only packs that have been approved.
 claim never uses files except [files.read, save]
+
+// It's called once, with a pack for each language that the menu file lists.
+claim before save(_, packs) {
+  not save called and last menus.parse returned tree and is_full_set(packs, tree)
+}
 
 // Writes the menus for basic phones, as a pack for each language.
 data Options {
@@ -40,6 +45,10 @@ fn read(path: Path) -> List<u8> {
 }
 
 fn build(tree: Tree, language: Name, folder: Path) -> Approved {
+  claim if succeeds {
+    result.pack.language == language and identical(result.tree, tree)
+  }
+
   source = read("{folder}/{language}.json")
   words = translations.parse(source, tree) catch e {
     fail Failure.refused("{language}: {e.reason}")
@@ -49,7 +58,7 @@ fn build(tree: Tree, language: Name, folder: Path) -> Approved {
     fail Failure.refused("{language}: {e.reason}")
   }
 
-  rehearsal.rehearse(candidate, Promises.of(tree))
+  rehearsal.rehearse(candidate, tree)
 }
 
 // Each language's pack in a folder.
@@ -85,6 +94,16 @@ fn review(built: Pack, previous: [u8]?, retired: Set<Text>) -> Text {
 
 // The folder appears whole or not at all, and never takes the place of another.
 fn save(out: Path, packs: [Approved]) {
+  claim never uses files except [file_trees.save_tree_with, file_trees.TreeWriter.add_file]
+  claim before file_trees.save_tree_with(to, given, _) { to == out and not given.replace_target }
+  claim if succeeds {
+    every each in packs {
+      any file_trees.TreeWriter.add_file(_, name, _, _) returned _ {
+        name == "{each.pack.language}.pack"
+      }
+    }
+  }
+
   options = system.TreeOptions { max_total_bytes: Size.largest(), mode: 0o666 }
   file_trees.save_tree_with(out, options, (edit folder) => {
     for each in packs {
@@ -95,7 +114,16 @@ fn save(out: Path, packs: [Approved]) {
   }
 }
 
+// Whether these are one pack for each of the tree's languages, each approved for that tree.
+spec fn is_full_set(packs: [Approved], tree: Tree) -> Bool {
+  packs.size == tree.languages.size and every at, each in packs {
+    each.pack.language == tree.languages[at] and identical(each.tree, tree)
+  }
+}
+
 fn run(options: Options) {
+  claim if succeeds { save returned _ }
+
   source = read(options.menu.path())
   tree = menus.parse(source) catch e { fail Failure.refused("{options.menu}: {e.reason}") }
 
@@ -106,7 +134,12 @@ fn run(options: Options) {
   }
 
   var packs = List<Approved>(), report = ""
-  for language in tree.languages {
+  for done, language in tree.languages {
+    invariant packs.size == done
+    invariant every at, each in packs {
+      each.pack.language == tree.languages[at] and identical(each.tree, tree)
+    }
+
     built = build(tree, language, options.translations.path())
     report.add(review(built.pack, previous.get(language), tree.retired))
     packs.push(built)

@@ -132,6 +132,17 @@ test "a folder that's already there is left alone" with scenarios {
   })
 }
 
+test "the previous folder is never written to" with scenarios {
+  with_example(() => {
+    expect run_command("menu.json words --out old").exit_code == 0
+    before = read_file_bytes("old/fr.pack")
+    write_file("words/fr.json", french.replace("Solde", "Mon solde"))
+    expect_failure("menu.json words --previous old --out old", 3, "old: it already exists")
+    expect run_command("{write_new} --previous old").exit_code == 0
+    expect read_file_bytes("old/fr.pack") == before and read_file_bytes("new/fr.pack") != before
+  })
+}
+
 test "whatever fails, all of the packs are written or none" with scenarios {
   with_example(() => check_all_or_nothing(write_new))
 }

@@ -1,33 +1,27 @@
 // What every pack promises to customers. The layout proposes a pack, and it's checked here without
 // any of the layout's code. The claims say that no Approved can skip the check.
-import ./menus { Pin, Tree }
+import ./menus { Tree }
 import ./pack { Pack, back_key }
 import ./template { allows, filled, longest_size }
 import ./walker { Route }
 
-// What the menu file asks of each pack.
-pub data Promises { screen_bytes: Size, pins: List<Pin>, actions: List<Text> }
-
-pub fn Promises.of(tree: Tree) -> Promises {
-  Promises { screen_bytes: tree.screen_bytes, pins: tree.pins, actions: tree.home.actions() }
-}
-
-pub type Approved { pub readonly pack: Pack, pub readonly promises: Promises }
+// A pack, and the menu file that it was approved for.
+pub type Approved { pub readonly pack: Pack, pub readonly tree: ProofOnly<Tree> }
   // No screen is cut off, whatever allowed values are inserted.
   claim every screen in @pack.screens {
     every values: Map<Text, Text> {
-      if allows(screen.text(), values) {
-        filled(screen.text(), values).size <= @promises.screen_bytes
-      }
+      if allows(screen.text(), values) { filled(screen.text(), values).size <= @tree.screen_bytes }
     }
   }
 
   // Each pinned sequence reaches its action.
-  claim every pin in @promises.pins { @pack.leads_to(pin.keys, pin.action) }
+  claim every pin in @tree.pins { @pack.leads_to(pin.keys, pin.action) }
 
   // Each action can be reached.
-  claim every action in @promises.actions {
-    any keys: List<Text> { @pack.leads_to(keys, action) }
+  claim every action: Text {
+    if @tree.home.offers(action) {
+      any keys: List<Text> { @pack.leads_to(keys, action) }
+    }
   }
 
   // Back undoes any key that led to a screen.
@@ -42,15 +36,15 @@ pub type Approved { pub readonly pack: Pack, pub readonly promises: Promises }
 pub type Broken = too_long | pin | unreachable | back
 
 // `routes` only suggest how to reach the actions, so nothing depends on their being right.
-pub fn approve(candidate: Pack, promises: Promises, routes: [Route]) -> Approved {
-  claim if succeeds { result.pack == candidate and result.promises == promises }
+pub fn approve(candidate: Pack, tree: Tree, routes: [Route]) -> Approved {
+  claim if succeeds { result.pack == candidate and identical(result.tree, tree) }
 
-  if not screens_fit(candidate, promises.screen_bytes) { fail Broken.too_long }
-  if not promises.pins.all(pin => candidate.leads_to(pin.keys, pin.action)) { fail Broken.pin }
-  if not reaches_all(candidate, promises.actions, routes) { fail Broken.unreachable }
+  if not screens_fit(candidate, tree.screen_bytes) { fail Broken.too_long }
+  if not tree.pins.all(pin => candidate.leads_to(pin.keys, pin.action)) { fail Broken.pin }
+  if not reaches_all(candidate, tree.home.actions(), routes) { fail Broken.unreachable }
   if not backs_return(candidate) { fail Broken.back }
 
-  Approved { pack: candidate, promises }
+  Approved { pack: candidate, tree: proof_only(tree) }
 }
 
 fn screens_fit(candidate: Pack, limit: Size) -> Bool {

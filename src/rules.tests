@@ -11,7 +11,7 @@ fn approve_changed(change: fn(edit Pack)) -> Approved {
   var built = layout.lay_out(tree, "en", translations.parse(english, tree))
   routes = Walker.routes(built.encode())
   change(edit built)
-  approve(built, Promises.of(tree), routes)
+  approve(built, tree, routes)
 }
 
 fn pad_home(edit built: Pack, size: Int) {
