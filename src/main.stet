@@ -49,6 +49,10 @@ fn build(tree: Tree, language: Name, folder: Path) -> Approved {
     result.pack.language == language and identical(result.tree, tree)
   }
 
+  claim if succeeds {
+    last translations.parse returned words and identical(result.words, words)
+  }
+
   source = read("{folder}/{language}.json")
   words = translations.parse(source, tree) catch e {
     fail Failure.refused("{language}: {e.reason}")
@@ -58,7 +62,7 @@ fn build(tree: Tree, language: Name, folder: Path) -> Approved {
     fail Failure.refused("{language}: {e.reason}")
   }
 
-  rehearsal.rehearse(candidate, tree)
+  rehearsal.rehearse(candidate, tree, words)
 }
 
 // Each language's pack in a folder.

@@ -2,10 +2,15 @@
 import ./menus { Tree }
 import ./pack { Pack }
 import ./rules { Approved }
+import ./translations { Translation }
 import ./walker { Walker }
 
 // The layout refuses whatever can't be kept, so a pack that fails here shows a bug, and panics.
-pub fn rehearse(candidate: Pack, tree: Tree) -> Approved {
+pub fn rehearse(candidate: Pack, tree: Tree, words: Translation) -> Approved {
+  claim if succeeds {
+    result.pack == candidate and identical(result.tree, tree) and identical(result.words, words)
+  }
+
   bytes = candidate.encode()
   routes = Walker.routes(bytes) catch e { panic("the walker can't read a new pack: {e.reason}") }
   shown = Walker.longest_screens(bytes) catch e {
@@ -21,7 +26,7 @@ pub fn rehearse(candidate: Pack, tree: Tree) -> Approved {
     panic("the walker doesn't follow a pin")
   }
 
-  rules.approve(candidate, tree, routes) catch broken {
+  rules.approve(candidate, tree, words, routes) catch broken {
     panic("the layout broke a rule: {broken.name}")
   }
 }

@@ -7,8 +7,8 @@ import ./template { Piece, Template }
 pub type Translation {
   pub readonly more: Template,
   pub readonly back: Template,
-  titles: Map<Text, Template> = Map(),
-  labels: Map<Text, Template> = Map(),
+  pub readonly titles: Map<Text, Template> = Map(),
+  pub readonly labels: Map<Text, Template> = Map(),
 }
   // No label takes a second line, which would look like another choice.
   claim is_one_line(@more) and is_one_line(@back)
