@@ -1,6 +1,6 @@
 // One language's screens and jumps. legacy/pack_format.py describes the bytes.
 import crc
-import ./template { ByteLimit, Template }
+import ./template { ByteLimit, Piece, Template }
 
 pub const more_key = "98"
 pub const back_key = "0"
@@ -21,6 +21,9 @@ pub fn line(key: Str, label: Template) -> Template {
 
 // All that the phone shows.
 pub fn Screen.text(self) -> Template {
+  claim result
+    == @title + @choices.flat_map(choice => [Piece.words("\n{choice.key} ")] + choice.label)
+
   var pieces = copy @title
   for choice in @choices { pieces.append(line(choice.key, choice.label)) }
   pieces

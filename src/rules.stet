@@ -20,6 +20,14 @@ pub type Approved {
     }
   }
 
+  // What's allowed is what the menu file allows, and not some smaller size that the pack gives.
+  claim @pack.screen_bytes == @tree.screen_bytes
+  claim every screen in @pack.screens {
+    every piece in screen.text() {
+      if piece is :value(value) { @tree.values.get(value.name) == value.max_bytes }
+    }
+  }
+
   // Each pinned sequence reaches its action.
   claim every pin in @tree.pins { @pack.leads_to(pin.keys, pin.action) }
 
@@ -60,7 +68,7 @@ pub type Approved {
     }
   }
 
-pub type Broken = too_long | pin | unreachable | back | wording
+pub type Broken = too_long | limits | pin | unreachable | back | wording
 
 // `routes` only suggest how to reach the actions, so nothing depends on their being right.
 pub fn approve(candidate: Pack, tree: Tree, words: Translation, routes: [Route]) -> Approved {
@@ -69,6 +77,7 @@ pub fn approve(candidate: Pack, tree: Tree, words: Translation, routes: [Route])
   }
 
   if not screens_fit(candidate, tree.screen_bytes) { fail Broken.too_long }
+  if not has_limits(candidate, tree) { fail Broken.limits }
   if not tree.pins.all(pin => candidate.leads_to(pin.keys, pin.action)) { fail Broken.pin }
   if not reaches_all(candidate, tree.home.actions(), routes) { fail Broken.unreachable }
   if not backs_return(candidate) or candidate.press(0, back_key) is not none { fail Broken.back }
@@ -80,6 +89,15 @@ pub fn approve(candidate: Pack, tree: Tree, words: Translation, routes: [Route])
 
 fn screens_fit(candidate: Pack, limit: Size) -> Bool {
   candidate.screens.all(screen => longest_size(screen.text()) <= limit)
+}
+
+fn has_limits(candidate: Pack, tree: Tree) -> Bool {
+  candidate.screen_bytes == tree.screen_bytes and candidate.screens.all(screen => {
+    screen.text().all(piece => match piece {
+      :words(_) => true
+      :value(value) => tree.values.get(value.name) == value.max_bytes
+    })
+  })
 }
 
 fn reaches_all(candidate: Pack, actions: [Text], routes: [Route]) -> Bool {

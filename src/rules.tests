@@ -35,6 +35,15 @@ test "a screen may be full, but not a byte over" {
   expect approve_padded(121) fails :too_long
 }
 
+test "a pack whose limits aren't those of the menu file isn't approved" {
+  (tree, words, built) = laid_out()
+  routes = Walker.routes(built.encode())
+  var other = copy tree
+  other.values["name"] = each(19, 21)
+  expect approve(built, other, words, routes) fails :limits
+  expect approve(Pack { ..built, screen_bytes: 121 }, tree, words, routes) fails :limits
+}
+
 test "a pack whose pinned keys go astray isn't approved" {
   expect approve_changed(
     (edit built) => built.screens[1].choices[1].jump = :action("pay_rent")
