@@ -1,8 +1,9 @@
 #!/usr/bin/env python3
-"""Runs the built program on menus far larger than a bank's, and compares each with itself."""
+"""Runs the built program on menus far larger than a bank's, and then on a change to each."""
 
 import json
 import os
+import re
 import subprocess
 import time
 from pathlib import Path
@@ -29,22 +30,64 @@ def names(choices):
         yield from names(choice.get("choices", []))
 
 
-def run(case, choices, pins, routes):
+def last_action(choices):
+    return last_action(choices[-1]["choices"]) if "menu" in choices[-1] else choices[-1]
+
+
+def build(choices, pins, *options, retired=()):
     menu = {"screen_bytes": 160, "languages": LANGUAGES, "pins": pins, "choices": choices}
-    Path("menu.json").write_text(json.dumps(menu))
+    Path("menu.json").write_text(json.dumps({**menu, "retired": retired}))
     texts = {name: "A label of some size" for name in ["home", *names(choices)]}
     for language in LANGUAGES:
         words = {"more": "More", "back": "Back", "titles": texts, "labels": texts}
         Path(f"{language}.json").write_text(json.dumps(words))
 
-    command = [os.environ["PROGRAM"], "menu.json", "."]
-    subprocess.run(command + ["--out", f"{case}1"], check=True, capture_output=True)
+    command = [os.environ["PROGRAM"], "menu.json", ".", *options]
+    return subprocess.run(command, capture_output=True, text=True)
+
+
+def expect_report(run, kept, routes, lines):
+    assert run.returncode == 0, run.stderr
+    found = [re.sub(r" [\d,]+ screens,", "", line) for line in run.stdout.splitlines()]
+    expected = [[f"{language}: {kept} of {routes} routes kept", *lines] for language in LANGUAGES]
+    assert found == sum(expected, []), found[:5]
+
+
+def run(case, choices, pins, routes, last_keys):
+    """Compares the packs with themselves, and then puts another action in place of the last."""
+    assert build(choices, pins, "--out", case).returncode == 0
     started = time.monotonic()
-    report = subprocess.check_output(command + ["--previous", f"{case}1", "--out", f"{case}2"])
+    expect_report(build(choices, pins, "--previous", case, "--out", f"{case}2"), routes, routes, [])
     print(f"{case}: {time.monotonic() - started:.1f} s")
-    assert report.decode().count(f" {routes} of {routes} routes kept\n") == len(LANGUAGES), report
+
+    gone = last_action(choices)["action"]
+    last_action(choices)["action"] = "other"
+    pins = {keys: "other" if action == gone else action for keys, action in pins.items()}
+    options = ["--previous", case, "--out", f"{case}3"]
+    refused = build(choices, pins, *options)
+    assert refused.returncode == 1 and refused.stderr.endswith(f"as retired: {gone}\n"), refused
+
+    lines = [
+        f"  WRONG ACTION: {last_keys} reached {gone}, and now reaches other; {gone} is gone",
+        f"  new: {last_keys} reaches other",
+    ]
+    expect_report(build(choices, pins, *options, retired=[gone]), routes - 1, routes, lines)
 
 
-run("bushy", nested("m", [20, 30, 40]), {"100*100*98*103": "m_0_0_3"}, 24_000)
-run("long", actions("a", 2_000), {"98*" * 600 + "2099": "a_1999"}, 2_000)
-run("deep", nested("m", [1] * 30), {"*".join(["100"] * 30): "m" + "_0" * 30}, 1)
+# Five choices fit on a screen, beside More and Back.
+bushy_keys = "98*" * 3 + "119*" + "98*" * 5 + "129*" + "98*" * 7 + "139"
+run("bushy", nested("m", [20, 30, 40]), {"100*100*98*103": "m_0_0_3"}, 24_000, bushy_keys)
+
+long_keys = "98*" * 600 + "2099"
+run("long", actions("a", 2_000), {long_keys: "a_1999"}, 2_000, long_keys)
+
+deep_keys = "*".join(["100"] * 30)
+run("deep", nested("m", [1] * 30), {deep_keys: "m" + "_0" * 30}, 1, deep_keys)
+
+# Moving every choice of a large menu to the next key changes every route.
+choices = actions("a", 2_000)
+assert build(choices, {}, "--out", "unmoved").returncode == 0
+moved = [{**choice, "action": f"a_{(at + 1) % 2_000}"} for at, choice in enumerate(choices)]
+report = build(moved, {}, "--previous", "unmoved", "--out", "moved").stdout
+marked = re.findall(r"WRONG ACTION: [\d*]+ reached a_(\d+), and now reaches a_(\d+);", report)
+assert marked == [(str(at), str((at + 1) % 2_000)) for at in range(2_000)] * len(LANGUAGES)

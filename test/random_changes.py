@@ -1,0 +1,201 @@
+#!/usr/bin/env python3
+"""Has the built program replace random packs of the older writer, and predicts its whole report.
+
+The walker's own list of routes is on trial here, so the model never calls the walker.
+"""
+
+import collections
+import json
+import os
+import random
+import subprocess
+import sys
+from pathlib import Path
+
+sys.dont_write_bytecode = True
+sys.path.insert(0, str(Path(__file__).resolve().parent.parent / "legacy"))
+
+import pack_format
+import pack_writer
+
+# With so few keys and actions, a change often gives old keys a new meaning.
+KEYS = ["1", "2", "3", "4", "11"]
+ACTIONS = ["a", "b", "c", "d", "e", "f"]
+LABELS = {"aa": "word", "bb": "a longer one"}  # So each language splits in its own way.
+
+
+def random_target(rng, depth):
+    if depth < 2 and rng.random() < 0.3:
+        return {"menu": "m", "choices": random_choices(rng, depth + 1)}
+    return {"action": rng.choice(ACTIONS)}
+
+
+def random_choices(rng, depth):
+    keys = rng.sample(KEYS, rng.randint(1, 5))
+    return [{"key": key, **random_target(rng, depth)} for key in keys]
+
+
+def edited(rng, choices, rate, depth=0):
+    """Swaps keys, and drops, replaces or buries choices."""
+    keys = [choice["key"] for choice in choices]
+    if rng.random() < rate:
+        rng.shuffle(keys)
+    made = []
+    for key, choice in zip(keys, choices):
+        match rng.choice(["drop", "replace", "bury"]) if rng.random() < rate else "keep":
+            case "drop" if made:
+                pass
+            case "replace":
+                made.append({"key": key, **random_target(rng, depth)})
+            case "bury":
+                made.append({"key": key, "menu": "m", "choices": [choice]})
+            case _ if "menu" in choice:
+                below = edited(rng, choice["choices"], rate, depth + 1)
+                made.append({**choice, "key": key, "choices": below})
+            case _:
+                made.append({**choice, "key": key})
+    return made
+
+
+def split_by_hand(rng, tree):
+    """Returns screens as a key-to-jump dict each. A jump is a screen's index or an action's name.
+
+    The older writer had no rule for the keys of More and Back, or for where Back leads.
+    """
+    more, back = rng.choice([("98", "0"), ("98", "0"), ("0", "98"), ("0", "#")])
+    per_page = rng.randint(1, 5)
+    screens = []
+
+    def add(choices, above):
+        index = len(screens)
+        screens.append(jumps := {})
+        for choice in choices[:per_page]:
+            jumps[choice["key"]] = choice.get("action") or add(choice["choices"], above + [index])
+        if choices[per_page:]:
+            jumps[more] = add(choices[per_page:], above + [index])
+        jumps[back] = rng.choice(above + [index])
+        return index
+
+    add(tree, [])
+    order = [0, *rng.sample(range(1, len(screens)), len(screens) - 1)]
+    return [
+        {key: to if to in ACTIONS else order.index(to) for key, to in screens[index].items()}
+        for index in order
+    ]
+
+
+def old_pack(language, screens):
+    def choice(key, to):
+        return {"key": key, "label": "x", "action" if to in ACTIONS else "screen": to}
+
+    named = {
+        index: {"title": "x", "choices": [choice(*jump) for jump in jumps.items()]}
+        for index, jumps in enumerate(screens)
+    }
+    return pack_writer.write({"language": language, "screen_bytes": 99, "screens": named})
+
+
+def routes(screens):
+    """Tries every key on every screen, without visiting one twice. Earlier screens come first."""
+
+    def search(visited, keys):
+        for key, to in screens[visited[-1]].items():
+            if to in ACTIONS:
+                yield visited[-1], keys + [key], to
+            elif to not in visited:
+                yield from search(visited + [to], keys + [key])
+
+    return [found[1:] for found in sorted(search([0], []), key=lambda found: found[0])]
+
+
+def change(screens, keys, action):
+    """How the report should word what these keys do now, or None if it's what they did."""
+    place = 0
+    for pressed, key in enumerate(keys, 1):
+        place = screens[place].get(key)
+        if place is None:
+            return "changed", "has a wrong key"
+        if place == action:
+            return ("changed", "reaches it before the last key") if pressed < len(keys) else None
+        if place in ACTIONS:
+            return "WRONG ACTION", f"reaches {place}"
+    return "changed", "stops at a menu"
+
+
+def expected_report(language, old, new):
+    heading = f"{language}: {len(new)} screen{'s' * (len(new) != 1)}"
+    if old is None:
+        return f"{heading}, no previous pack\n"
+
+    before, after, lines = routes(old), routes(new), []
+    for keys, action in before:
+        if found := change(new, keys, action):
+            kind, now = found
+            at = next((f"at {'*'.join(way)}" for way, to in after if to == action), "gone")
+            dialed = "*".join(keys)
+            lines.append(f"{kind}: {dialed} reached {action}, and now {now}; {action} is {at}")
+    heading += f", {len(before) - len(lines)} of {len(before)} routes kept\n"
+
+    known = {action for _, action in before}
+    lines += [f"new: {'*'.join(keys)} reaches {to}" for keys, to in after if to not in known]
+    return heading + "".join(f"  {line}\n" for line in lines)
+
+
+def actions(choices):
+    return set().union(*(actions(c["choices"]) if "menu" in c else {c["action"]} for c in choices))
+
+
+def try_case(rng, folder):
+    """Returns all that the program printed."""
+    old_tree = random_choices(rng, 0)
+    tree = edited(rng, old_tree, rng.choice([0, 0.1, 0.3]))
+    retired = rng.sample(ACTIONS, rng.choice([0, 3, 6]))
+    menu = {"screen_bytes": 60, "languages": list(LABELS), "retired": retired, "choices": tree}
+    (folder / "old").mkdir(parents=True)
+    (folder / "menu.json").write_text(json.dumps(menu))
+    for language, label in LABELS.items():
+        texts = dict.fromkeys(["home", "m", *ACTIONS], label)
+        words = {"more": "More", "back": "Back", "titles": texts, "labels": texts}
+        (folder / f"{language}.json").write_text(json.dumps(words))
+
+    previous = {name: split_by_hand(rng, old_tree) for name in rng.sample([*LABELS, "cc"], 2)}
+    for language, screens in previous.items():
+        (folder / f"old/{language}.pack").write_bytes(old_pack(language, screens))
+
+    command = [os.environ["PROGRAM"], "menu.json", ".", "--previous", "old", "--out", "new"]
+    run = subprocess.run(command, cwd=folder, capture_output=True, text=True)
+    for language, screens in previous.items():
+        assert (folder / f"old/{language}.pack").read_bytes() == old_pack(language, screens)
+
+    if lost := actions(old_tree) - actions(tree) - set(retired):
+        language = min(previous)
+        names = ", ".join(dict.fromkeys(to for _, to in routes(previous[language]) if to in lost))
+        message = f"{language}: these actions are gone, and aren't listed as retired: {names}"
+        assert run.stderr == f"menupacks: refused: {message}\n", run
+        assert (run.returncode, run.stdout) == (1, "") and not (folder / "new").exists(), run
+        return run.stderr
+
+    assert (run.returncode, run.stderr) == (0, ""), run
+    assert sorted(os.listdir(folder / "new")) == [f"{language}.pack" for language in LABELS]
+    expected = ""
+    for language in LABELS:
+        written = pack_format.decode((folder / f"new/{language}.pack").read_bytes())
+        new = [{key: jump for key, _, jump in screen.choices} for screen in written.screens]
+        expected += expected_report(language, previous.get(language), new)
+    expected += "cc: dropped, with all of its routes\n" * ("cc" in previous)
+    assert run.stdout == expected, f"got:\n{run.stdout}expected:\n{expected}"
+    return run.stdout
+
+
+PHRASES = ["WRONG ACTION", "wrong key", "last key", "at a menu", "is gone", "new:", "refused"]
+seen = collections.Counter()
+for seed in range(200):
+    try:
+        printed = try_case(random.Random(seed), Path(f"case{seed}"))
+    except AssertionError as failure:
+        failure.add_note(f"with seed {seed}")
+        raise
+    seen.update(phrase for phrase in PHRASES if phrase in printed)
+
+print(dict(seen))
+assert all(seen[phrase] >= 5 for phrase in PHRASES), "the cases should try each kind of change"
