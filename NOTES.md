@@ -25,5 +25,6 @@
 - An action may be in several places in the tree. Menus and actions with the same name share their words.
 - Every title and label has to be translated and not blank. Unused translations are ignored.
 - Only a title may have a line break, which is LF, U+0085, U+2028 or U+2029. No text may have another ASCII control character, or a brace that isn't part of a value.
+- A previous route is kept if its keys reach the same action with the last of them, even if one of them now means Back.
 - A language that's in the previous folder but not in the menu file is reported as dropped, and its actions needn't be retired.
 - A run stops at the first problem that it finds.

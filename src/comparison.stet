@@ -1,5 +1,6 @@
 // Uses the old walker to find what a new pack does with the previous pack's routes.
 import printf
+import ./pack { Pack }
 import ./walker { Ending, Route, Walker }
 
 // A route of the previous pack, where its keys lead now, and the keys that now reach its action.
@@ -8,11 +9,14 @@ pub data Change { route: Route, ending: Ending, new_keys: List<Text>? }
 // `added` has the routes to actions that the previous pack didn't have.
 pub data Comparison { previous_count: Size, changes: List<Change>, added: List<Route> }
 
-pub fn compare(previous: [u8], next: [u8]) -> Comparison {
+pub fn compare(previous: [u8], next: Pack) -> Comparison {
+  bytes = next.encode()
   before = Walker.routes(previous)
-  after = Walker.routes(next)
-  changed = missing_from(after, before)
-  endings = Walker.walk(next, changed.map(route => route.keys))
+  after = Walker.routes(bytes)
+
+  // The walker lists no route that presses Back, but old keys may still work that way.
+  changed = missing_from(after, before).filter(route => not next.leads_to(route.keys, route.action))
+  endings = Walker.walk(bytes, changed.map(route => route.keys))
 
   // The routes are reversed so that, of several routes to one action, the first is kept.
   keys_to = Map.of(after.reversed(), route => (route.action, route.keys))

@@ -1,10 +1,10 @@
 import ./pack { Choice, Jump, Pack, Screen }
 
-// Encodes screens written as "1=action 2>screen", with a comma between screens.
-fn packed(screens: Str) -> List<u8> {
+// A pack of screens written as "1=action 2>screen", with a comma between screens.
+fn packed(screens: Str) -> Pack {
   built =
     screens.split(',').map(screen => Screen { title: [], choices: screen.words().map(choice) })
-  Pack { language: "en", screen_bytes: 160, screens: built }.encode()
+  Pack { language: "en", screen_bytes: 160, screens: built }
 }
 
 fn choice(written: Str) -> Choice {
@@ -12,10 +12,14 @@ fn choice(written: Str) -> Choice {
   Choice { key: written[..1], label: [], jump }
 }
 
-fn details(previous: Str, next: Str) -> Text { compare(packed(previous), packed(next)).details() }
+fn compared(previous: Str, next: Str) -> Comparison {
+  compare(packed(previous).encode(), packed(next))
+}
+
+fn details(previous: Str, next: Str) -> Text { compared(previous, next).details() }
 
 test "the same routes are kept, however the screens are numbered" {
-  found = compare(packed("1>1 2>2, 1=a 0>0, 1=b 0>0"), packed("1>2 2>1, 1=b 0>0, 1=a 0>0"))
+  found = compared("1>1 2>2, 1=a 0>0, 1=b 0>0", "1>2 2>1, 1=b 0>0, 1=a 0>0")
   expect found.summary() == "2 of 2 routes kept" and found.details() == ""
 }
 
@@ -36,14 +40,22 @@ test "each other way that a route can change is described" {
     == "  changed: 1 reached a, and now has a wrong key; a is gone\n  new: 2 reaches b\n"
 }
 
+// The older writer let 0 mean More. test/random_changes.py finds this with seed 432.
+test "keys that still reach their action by way of Back are kept" {
+  found = compared("1>1 2=a, 0>2, 2=a", "1>1 2=a, 3=a 0>0")
+  expect found.summary() == "2 of 2 routes kept" and found.details() == ""
+  expect details("1>1 2=a, 0>2, 2=b", "1>1 2=a, 3=b 0>0")
+    == "  WRONG ACTION: 1*0*2 reached b, and now reaches a; b is at 1*3\n"
+}
+
 test "a lost shortcut is reported, though its action is still where it was" {
-  found = compare(packed("1>1 2=a, 1=a"), packed("1>1, 1=a"))
+  found = compared("1>1 2=a, 1=a", "1>1, 1=a")
   expect found.summary() == "1 of 2 routes kept"
   expect found.details() == "  changed: 2 reached a, and now has a wrong key; a is at 1*1\n"
 }
 
 test "an action is lost only if it's neither elsewhere nor retired" {
-  found = compare(packed("1=a 2=b 3=c 4=c 5=d"), packed("1=a 6=b"))
+  found = compared("1=a 2=b 3=c 4=c 5=d", "1=a 6=b")
   expect found.lost_actions(Set()) == ["c", "d"]
   expect found.lost_actions(Set.of(["c"])) == ["d"]
 }

@@ -82,7 +82,7 @@ fn read_packs(folder: Path) -> Map<Text, List<u8>> {
 fn review(built: Pack, previous: [u8]?, retired: Set<Text>) -> Text {
   heading = "{built.language}: {built.screens.size.with_noun("screen", "screens")}"
   old_bytes = previous else return "{heading}, no previous pack\n"
-  found = comparison.compare(old_bytes, built.encode()) catch e {
+  found = comparison.compare(old_bytes, built) catch e {
     fail Failure.unreadable("the previous {built.language}.pack can't be read: {e.reason}")
   }
 

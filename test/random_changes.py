@@ -189,7 +189,7 @@ def try_case(rng, folder):
 
 PHRASES = ["WRONG ACTION", "wrong key", "last key", "at a menu", "is gone", "new:", "refused"]
 seen = collections.Counter()
-for seed in range(200):
+for seed in [*range(200), 432]:  # With 432, old keys still work by way of Back.
     try:
         printed = try_case(random.Random(seed), Path(f"case{seed}"))
     except AssertionError as failure:
