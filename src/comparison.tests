@@ -1,4 +1,7 @@
-import ./pack { Choice, Jump, Pack, Screen }
+import runtime
+import sim
+import tasks
+import ./pack { Choice, Screen }
 
 // A pack of screens written as "1=action 2>screen", with a comma between screens.
 fn packed(screens: Str) -> Pack {
@@ -58,4 +61,25 @@ test "an action is lost only if it's neither elsewhere nor retired" {
   found = compared("1=a 2=b 3=c 4=c 5=d", "1=a 6=b")
   expect found.lost_actions(Set()) == ["c", "d"]
   expect found.lost_actions(Set.of(["c"])) == ["d"]
+}
+
+// Runs a comparison whose walker has been told to lie, and returns why it panicked.
+fn stopped(previous: Str, next: Str) -> Text {
+  _ = tasks.isolated(() => details(previous, next)) catch _ {
+    return runtime.last_stop()?.message else "no message"
+  }
+
+  "not stopped"
+}
+
+test "a walker that's wrong about the new pack stops the program" {
+  sim.allow_panics(2)
+  Walker.walk.answer_next([each(Ending.screen, :wrong_key, :action("a"))])
+  expect stopped("1=a", "1=b").contains("disagree on where keys lead")
+
+  for _ in 0..2 {
+    Walker.routes.answer_next([Route { keys: ["1"], action: "a" }])
+  }
+
+  expect stopped("1=a", "1=b").contains("lists a route that the pack doesn't have")
 }

@@ -36,8 +36,49 @@ pub fn Pack.press(self, from: Size, key: Str) -> Jump? {
   choice.jump
 }
 
+// Where a customer is after pressing all of these keys, if each was on the screen at the time.
+pub spec fn Pack.place_after(self, keys: [Text]) -> Jump? {
+  last = keys.last() else return :screen(0)
+  :screen(from) = @place_after(keys[..keys.size - 1]) else return none
+  @press(from, last)
+}
+
+// Whether these keys start this action. That ends the menu, so some of them may be left over.
+pub spec fn Pack.starts(self, keys: [Text], action: Text) -> Bool {
+  any pressed in 0..=keys.size { @place_after(keys[..pressed]) == :action(action) }
+}
+
+// After an action or a wrong key, more keys lead nowhere.
+proof fn goes_no_further(pack: Pack, keys: [Text], pressed: Int) {
+  require 0 <= pressed <= keys.size
+  claim if pack.place_after(keys[..pressed]) is not :screen(..) {
+    every later in pressed + 1..=keys.size { pack.place_after(keys[..later]) is none }
+  }
+}
+
+// Where the keys lead, or none for a wrong key. Keys after an action are ignored.
+pub fn Pack.walk(self, keys: [Text]) -> Jump? {
+  claim every action: Text { (result == :action(action)) == @starts(keys, action) }
+
+  var place: Jump = :screen(0)
+  for at, key in keys {
+    invariant @place_after(keys[..at]) == place
+    invariant every earlier in 0..at { @place_after(keys[..earlier]) is :screen(..) }
+
+    proof goes_no_further(self, keys, at)
+    proof goes_no_further(self, keys, at + 1)
+
+    :screen(from) = place else break
+    place = try @press(from, key)
+  }
+
+  place
+}
+
 // Whether these keys, from the first screen, reach this action with the last of them.
 pub fn Pack.leads_to(self, keys: [Text], action: Str) -> Bool {
+  claim result == (@place_after(keys) is :action(reached) and reached == action)
+
   var place: Jump = :screen(0)
   for key in keys {
     :screen(from) = place else return false

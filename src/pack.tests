@@ -41,3 +41,21 @@ test "the old walker refuses a damaged pack" {
   bytes[20] ^= 1
   expect Walker.routes(bytes) fails BadPack { reason: "its checksum is wrong" }
 }
+
+// The claims rest on `press`, so it has to mean what the walker does.
+test "a pack and the old walker agree on where any keys lead" {
+  keys = ["1", "2", "9", "98", "0", ""]
+  var sequences: List<List<Text>> = [[]]
+  for at in 0..1 + 6 + 36 + 216 {
+    for key in keys { sequences.push(sequences[at] + [Text(key)]) }
+  }
+
+  built = sample()
+  for at, ending in Walker.walk(built.encode(), sequences) {
+    expect ending == match built.walk(sequences[at]) {
+      some(:action(name)) => :action(name)
+      some(:screen(_)) => :screen
+      none => :wrong_key
+    }
+  }
+}
