@@ -122,22 +122,38 @@ pub fn Comparison.summary(self) -> Text {
 
 // An indented line for each change, and then for each new action.
 pub fn Comparison.details(self) -> Text {
-  lines = @changes.map(change => change.describe())
-    + @added.map(route => "new: {route.keys.join("*")} reaches {route.action}")
+  claim every change in @changes { result.contains(change.line()) }
 
-  // The older writer allowed any characters in a key or an action's name.
-  lines.map(line => "  {printf.replace_control_chars(line)}\n").join("")
+  var lines = ""
+  for change in @changes { lines.add(change.line()) }
+  for route in @added {
+    lines.add("  new: {dialed(route.keys)} reaches {printable(route.action)}\n")
+  }
+
+  lines
 }
 
-fn Change.describe(self) -> Text {
-  action = @route.action
+pub fn Change.line(self) -> Text {
+  // The mark is there if, and only if, the keys now start another action.
+  claim result.starts_with("  WRONG ACTION: ")
+    == (@ending is :action(other) and other != @route.action)
+
+  // The line says which route it's about.
+  claim result.contains(": {dialed(@route.keys)} reached {printable(@route.action)}, ")
+
   (kind, now) = match @ending {
-    :action(other) if other != action => ("WRONG ACTION", "reaches {other}")
+    :action(other) if other != @route.action => ("WRONG ACTION", "reaches {printable(other)}")
     :action(_) => ("changed", "reaches it before the last key")
     :screen => ("changed", "stops at a menu")
     :wrong_key => ("changed", "has a wrong key")
   }
 
-  instead = if @new_keys is some(keys) { "is at {keys.join("*")}" } else { "is gone" }
-  "{kind}: {@route.keys.join("*")} reached {action}, and now {now}; {action} {instead}"
+  action = printable(@route.action)
+  instead = if @new_keys is some(keys) { "is at {dialed(keys)}" } else { "is gone" }
+  "  {kind}: {dialed(@route.keys)} reached {action}, and now {now}; {action} {instead}\n"
 }
+
+fn dialed(keys: [Text]) -> Text { printable(keys.join("*")) }
+
+// The older writer allowed any characters in a key or an action's name.
+fn printable(text: Str) -> Text { printf.replace_control_chars(text) }

@@ -83,3 +83,9 @@ test "a walker that's wrong about the new pack stops the program" {
 
   expect stopped("1=a", "1=b").contains("lists a route that the pack doesn't have")
 }
+
+test "an old action's name can't forge a line of the report" {
+  var previous = packed("1=a")
+  previous.screens[0].choices[0].jump = :action("a\nen: all kept")
+  expect compare(previous.encode(), packed("2=b")).details().lines().size == 2
+}
