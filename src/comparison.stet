@@ -97,6 +97,14 @@ fn missing_from(after: [Route], before: [Route]) -> List<Route> {
   before.filter(route => not kept.has(route))
 }
 
+// Whether each action of the previous pack is retired, or can still be reached.
+pub spec fn Comparison.keeps_actions(self, retired: Set<Text>) -> Bool {
+  every route in @previous {
+    retired.has(route.action)
+      or any keys: List<Text> { @next.place_after(keys) == :action(route.action) }
+  }
+}
+
 // The previous pack's actions that the new one can't reach, apart from those that are meant to go.
 pub fn Comparison.lost_actions(self, retired: Set<Text>) -> List<Text> {
   // No action goes unnoticed: each is listed, or retired, or can still be reached.

@@ -67,6 +67,13 @@ fn build(tree: Tree, language: Name, folder: Path) -> Approved {
 
 // Each language's pack in a folder.
 fn read_packs(folder: Path) -> Map<Text, List<u8>> {
+  // None is skipped.
+  claim if succeeds {
+    last io.list_names returned names and every name in names {
+      if name.strip_suffix(".pack") is some(language) { result.has(language) }
+    }
+  }
+
   names = io.list_names(folder) catch e { fail Failure.unreadable("{e}") }
 
   var packs = Map<Text, List<u8>>()
@@ -78,8 +85,31 @@ fn read_packs(folder: Path) -> Map<Text, List<u8>> {
   packs
 }
 
+// Whether the pack was compared with this previous one, lost no action that isn't retired, and has
+// all of its changes in the report.
+spec fn is_reviewed(built: Pack, previous: [u8], retired: Set<Text>, report: [u8]) -> Bool {
+  any comparison.compare(old_bytes, next) returned found {
+    old_bytes == previous
+      and next == built
+      and found.keeps_actions(retired)
+      and report.contains(found.details())
+  }
+}
+
+spec fn are_reviewed(packs: [Approved], previous: Map<Text, List<u8>>, report: [u8]) -> Bool {
+  every each in packs {
+    if previous.get(each.pack.language) is some(old_bytes) {
+      is_reviewed(each.pack, old_bytes, each.tree.retired, report)
+    }
+  }
+}
+
 // Compares a pack with the previous one, and returns its part of the report.
 fn review(built: Pack, previous: [u8]?, retired: Set<Text>) -> Text {
+  claim if succeeds and previous is some(old_bytes) {
+    is_reviewed(built, old_bytes, retired, result)
+  }
+
   heading = "{built.language}: {built.screens.size.with_noun("screen", "screens")}"
   old_bytes = previous else return "{heading}, no previous pack\n"
   found = comparison.compare(old_bytes, built) catch e {
@@ -93,7 +123,11 @@ fn review(built: Pack, previous: [u8]?, retired: Set<Text>) -> Text {
     )
   }
 
-  "{heading}, {found.summary()}\n{found.details()}"
+  details = found.details()
+  part = "{heading}, {found.summary()}\n{details}"
+  prove found.keeps_actions(retired)
+  prove part.contains(details)
+  part
 }
 
 // The folder appears whole or not at all, and never takes the place of another.
@@ -125,8 +159,63 @@ spec fn is_full_set(packs: [Approved], tree: Tree) -> Bool {
   }
 }
 
+// Builds each language's pack, and returns them with the report.
+fn prepare(tree: Tree, folder: Path, previous: Map<Text, List<u8>>) -> (List<Approved>, Text) {
+  claim if succeeds { is_full_set(result.0, tree) }
+  claim if succeeds { are_reviewed(result.0, previous, result.1) }
+
+  // A language that had a pack, and gets none, is named.
+  claim if succeeds {
+    every language, _ in previous {
+      tree.languages.any(listed => listed[..] == language)
+        or result.1.contains(dropped_line(language))
+    }
+  }
+
+  var packs = List<Approved>(), report = ""
+  for done, language in tree.languages {
+    invariant packs.size == done
+    invariant every at, each in packs {
+      each.pack.language == tree.languages[at] and identical(each.tree, tree)
+    }
+
+    invariant are_reviewed(packs, previous, report)
+
+    built = build(tree, language, folder)
+    report.add(review(built.pack, previous.get(language), tree.retired))
+    packs.push(built)
+  }
+
+  for language, _ in previous {
+    invariant are_reviewed(packs, previous, report)
+
+    if not tree.languages.any(listed => listed[..] == language) {
+      report.add(dropped_line(language))
+    }
+  }
+
+  (packs, report)
+}
+
+fn dropped_line(language: Str) -> Text {
+  "{printf.replace_control_chars(language)}: dropped, with all of its routes\n"
+}
+
 fn run(options: Options) {
   claim if succeeds { save returned _ }
+
+  // If there are previous packs, the new ones are saved only after a review against them.
+  claim before save(_, packs) {
+    options.previous is none
+      or last read_packs returned previous
+        and last prepare returned prepared
+        and are_reviewed(packs, previous, prepared.1)
+  }
+
+  // A run that succeeds has printed that review's report.
+  claim if succeeds {
+    last prepare returned prepared and io.printed() == prepared.1.bytes
+  }
 
   source = read(options.menu.path())
   tree = menus.parse(source) catch e { fail Failure.refused("{options.menu}: {e.reason}") }
@@ -137,24 +226,7 @@ fn run(options: Options) {
     Map<Text, List<u8>>()
   }
 
-  var packs = List<Approved>(), report = ""
-  for done, language in tree.languages {
-    invariant packs.size == done
-    invariant every at, each in packs {
-      each.pack.language == tree.languages[at] and identical(each.tree, tree)
-    }
-
-    built = build(tree, language, options.translations.path())
-    report.add(review(built.pack, previous.get(language), tree.retired))
-    packs.push(built)
-  }
-
-  for language, _ in previous {
-    if not tree.languages.any(listed => listed[..] == language) {
-      report.add("{printf.replace_control_chars(language)}: dropped, with all of its routes\n")
-    }
-  }
-
+  (packs, report) = prepare(tree, options.translations.path(), previous)
   save(options.out.path(), packs)
   io.write_stdout(report) catch e {
     fail Failure.unwritten("the packs were written, but the report wasn't: {e}")

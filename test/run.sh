@@ -40,6 +40,13 @@ expect_text out 'Karibu Amina'
 
 expect_exit 3 "$PROGRAM" "$example/menu.json" "$example/translations" --out new
 
+# A report that nobody gets isn't a success.
+if [ -w /dev/full ]; then
+  expect_exit 3 sh -c '"$@" > /dev/full' sh \
+    "$PROGRAM" "$example/menu.json" "$example/translations" --previous old --out unreported
+  expect_text err "the packs were written, but the report wasn't"
+fi
+
 expect_exit 2 "$PROGRAM" missing "$example/translations" --out other
 expect_text err 'no such file or folder'
 
