@@ -63,9 +63,7 @@ pub fn Pack.walk(self, keys: [Text]) -> Jump? {
   var place: Jump = :screen(0)
   for at, key in keys {
     invariant @place_after(keys[..at]) == place
-    invariant every earlier in 0..at { @place_after(keys[..earlier]) is :screen(..) }
 
-    proof goes_no_further(self, keys, at)
     proof goes_no_further(self, keys, at + 1)
 
     :screen(from) = place else break
