@@ -43,20 +43,30 @@ Each language has a file such as [example/translations/en.json](example/translat
 
 ## How sure it is
 **Proved**
+- The tree that packs are checked against has the menu file's limits, languages, choices, pins and retired actions, all of them and no others. The proof starts from the decoded JSON.
+- Packs are saved once, with one for each listed language, and each has passed the checks below against that tree. The only code that writes files adds a file named for each language, and never asks to replace a folder. What goes into those files is only tested.
 - Given the sizes of a menu's lines and the screens that its pins need, the split that's chosen fits and keeps those pins. No split is found only if none exists. Working out those sizes and screens is only tested.
 - No allowed values make a text longer than the size that's counted for it.
-- Of the routes that the walker lists, those picked out as changed are exactly the previous ones that the new pack lacks. Listing routes and wording the report are only tested.
+- No label's own words have a line break, of any kind that Unicode has. That doesn't cover the values that are inserted on the phone.
+- With `--previous`, each language that has a pack in that folder is compared with it before anything is saved, or is named in the report as dropped. A run that succeeds has printed the whole report.
+- The report has a line for each previous route whose keys no longer reach its action with the last of them, and no other route counts as changed. The line is marked `WRONG ACTION` if, and only if, those keys now start another action.
+- No pack is saved that can't reach an action of its previous pack, unless that action is retired.
 
-**Checked on every pack before it's written** (src/rules.stet). It's proved that a pack which passes keeps these rules, and the only code that writes files takes only such packs. A failure here would be a bug, and stops the program.
-- Every screen fits, whatever allowed values are inserted.
+Those last two start from the walker's list of the previous pack's routes, and that list is only tested. What the walker says of the new pack's routes is checked against the pack on every comparison, and a disagreement stops the program.
+
+**Checked on every pack before it's written** (src/rules.stet, src/wording.stet). It's proved that a pack which passes keeps these rules. A failure here would be a bug, and stops the program.
+- Every screen fits the menu file's limit, whatever values within the file's limits are inserted.
 - Each pinned sequence reaches its action.
 - Each action of the tree can be reached.
-- Back undoes any key that led to a screen.
+- Back undoes any key that led to a screen, and the first screen has no Back.
+- A menu's screens have its title, and all of its choices in order and no others. Each choice has its own key and label, and starts its own action or opens its own menu. More and Back have their own labels.
+- No key starts an action other than the one whose label is beside it.
 
-Those rules are about the pack before it's encoded, so the old walker also plays the bytes, and checks the sizes and the pins again.
+Those rules are about the pack before it's encoded, so the old walker also plays the bytes, and checks the sizes and the pins again. The rules and their checks share `Pack.press`, which says what a key does, and is only tested against the walker.
 
 **Only tested**
-- Reading the files, encoding packs, refusing to lose an action that isn't retired, and all of the Python.
-- That the screens show the right words, and that the whole command refuses only what's impossible. test/random_menus.py compares it with a search of every split.
-- That a kill, a power cut, a failing disk or a second run leaves all of the packs or none.
-- Size: 24,000 actions in two languages take about 3 seconds.
+- Reading the files, turning each language's file into its titles and labels, encoding packs, and all of the Python.
+- That the written packs show the right words, and that the whole command refuses only what's impossible. test/random_menus.py compares it with a search of every split.
+- That the walker lists every route, that an action is called gone only if it is, and the rest of the report's wording. test/random_changes.py predicts the whole report or the refusal, for random changes to packs of the older writer.
+- That a kill, a power cut, a failing disk or a second run leaves all of the packs or none, and that the previous packs stay as they were.
+- Size: 24,000 actions in two languages take about 3 seconds. test/large.py also changes one of those actions, and checks the report.
