@@ -40,11 +40,14 @@ expect_text out 'Karibu Amina'
 
 expect_exit 3 "$PROGRAM" "$example/menu.json" "$example/translations" --out new
 
-# A report that nobody gets isn't a success.
+# If nobody gets the report, there are no packs to ship, and the same command can be run again.
 if [ -w /dev/full ]; then
-  expect_exit 3 sh -c '"$@" > /dev/full' sh \
-    "$PROGRAM" "$example/menu.json" "$example/translations" --previous old --out unreported
-  expect_text err "the packs were written, but the report wasn't"
+  set -- "$PROGRAM" "$example/menu.json" "$example/translations" --previous old --out unreported
+  expect_exit 3 sh -c '"$@" > /dev/full' sh "$@"
+  [ ! -e unreported ] || { echo "the packs were saved without their report"; exit 1; }
+  expect_text err "the report can't be printed, so no packs were written"
+  expect_exit 0 "$@"
+  expect_text out 'order_cheques is gone'
 fi
 
 expect_exit 2 "$PROGRAM" missing "$example/translations" --out other
