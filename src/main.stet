@@ -202,7 +202,12 @@ fn run(options: Options) {
         and are_reviewed(packs, previous, prepared.1)
   }
 
-  // A run that succeeds has printed that review's report.
+  // However the run ends, no pack is written until all of that review's report has been printed.
+  claim before file_trees.TreeWriter.add_file(_, _, _, _) {
+    last prepare returned prepared and io.printed() == prepared.1.bytes
+  }
+
+  // A run that succeeds has printed nothing else.
   claim if succeeds {
     last prepare returned prepared and io.printed() == prepared.1.bytes
   }
