@@ -27,5 +27,5 @@
 - Only a title may have a line break, which is LF, U+0085, U+2028 or U+2029. No text may have another ASCII control character, or a brace that isn't part of a value.
 - A previous route is kept if its keys reach the same action with the last of them, even if one of them now means Back.
 - A language that's in the previous folder but not in the menu file is reported as dropped, and its actions needn't be retired.
-- The report is printed after the packs are saved. If it's lost, the run fails but the packs stay, so run it again with another `--out` to see it.
+- The report is printed before the packs are saved, and if it can't be, none are. The save can still fail after that, so go by the exit code.
 - A run stops at the first problem that it finds.

@@ -19,7 +19,7 @@ It prints what became of the previous routes. Keys that now reach another action
     fr: 4 screens, no previous pack
     sw: 3 screens, no previous pack
 
-The folder after `--out` has to be new. Leave out `--previous` if there are no packs yet. The exit code is 1 if the packs are refused, 2 if the command line is wrong or an input can't be read, and 3 if the packs or the report can't be written.
+The folder after `--out` has to be new. Leave out `--previous` if there are no packs yet. The exit code is 1 if the packs are refused, 2 if the command line is wrong or an input can't be read, and 3 if the report or the packs can't be written.
 
 The walker plays a pack as a phone would:
 
@@ -48,7 +48,7 @@ Each language has a file such as [example/translations/en.json](example/translat
 - Given the sizes of a menu's lines and the screens that its pins need, the split that's chosen fits and keeps those pins. No split is found only if none exists. Working out those sizes and screens is only tested.
 - No allowed values make a text longer than the size that's counted for it.
 - No label's own words have a line break, of any kind that Unicode has. That doesn't cover the values that are inserted on the phone.
-- With `--previous`, each language that has a pack in that folder is compared with it before anything is saved, or is named in the report as dropped. A run that succeeds has printed the whole report.
+- With `--previous`, each language that has a pack in that folder is compared with it before anything is saved, or is named in the report as dropped. No pack is written until the whole report has been printed.
 - The report has a line for each previous route whose keys no longer reach its action with the last of them, and no other route counts as changed. The line is marked `WRONG ACTION` if, and only if, those keys now start another action.
 - No pack is saved that can't reach an action of its previous pack, unless that action is retired.
 

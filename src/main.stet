@@ -2,6 +2,7 @@
 //
 // Writes a menu pack for each language, or else none, and reports how their routes have changed.
 import cli
+import error
 import file_trees
 import io
 import printf
@@ -18,7 +19,7 @@ import ./translations
 claim never uses files except [files.read, save]
 
 // It's called once, with a pack for each language that the menu file lists.
-claim before save(_, packs) {
+claim before save(_, packs, _) {
   not save called and last menus.parse returned tree and is_full_set(packs, tree)
 }
 
@@ -129,8 +130,9 @@ fn review(built: Pack, previous: [u8]?, retired: Set<Text>) -> Text {
   part
 }
 
-// The folder appears whole or not at all, and never takes the place of another.
-fn save(out: Path, packs: [Approved]) {
+// The folder appears whole or not at all, and never takes the place of another. The report is
+// printed once the folder's name is known to be free, and before any pack is written.
+fn save(out: Path, packs: [Approved], report: Str) {
   claim never uses files except [file_trees.save_tree_with, file_trees.TreeWriter.add_file]
   claim before file_trees.save_tree_with(to, given, _) { to == out and not given.replace_target }
   claim if succeeds {
@@ -143,10 +145,14 @@ fn save(out: Path, packs: [Approved]) {
 
   options = system.TreeOptions { max_total_bytes: Size.largest(), mode: 0o666 }
   file_trees.save_tree_with(out, options, (edit folder) => {
+    io.write_stdout(report) catch e {
+      fail Failure.unwritten("the report can't be printed, so no packs were written: {e}")
+    }
+
     for each in packs {
       folder.add_file("{each.pack.language}.pack", fill: add => add(each.pack.encode()))
     }
-  }) catch e {
+  }) catch error.Error(e) {
     fail Failure.unwritten(e.operator_message())
   }
 }
@@ -195,7 +201,7 @@ fn run(options: Options) {
   claim if succeeds { save returned _ }
 
   // If there are previous packs, the new ones are saved only after a review against them.
-  claim before save(_, packs) {
+  claim before save(_, packs, _) {
     options.previous is none
       or last read_packs returned previous
         and last prepare returned prepared
@@ -222,10 +228,7 @@ fn run(options: Options) {
   }
 
   (packs, report) = prepare(tree, options.translations.path(), previous)
-  save(options.out.path(), packs)
-  io.write_stdout(report) catch e {
-    fail Failure.unwritten("the packs were written, but the report wasn't: {e}")
-  }
+  save(options.out.path(), packs, report)
 }
 
 fn main() -> u8 {
