@@ -40,6 +40,17 @@ expect_text out 'Karibu Amina'
 
 expect_exit 3 "$PROGRAM" "$example/menu.json" "$example/translations" --out new
 
+# An action keeps the name that it had in the older writer's pack.
+mkdir renamed renamed/old renamed/translations
+for file in menu.json old-screens-en.json translations/en.json translations/fr.json \
+  translations/sw.json; do
+  sed 's/pay_water/bills.water/; s/send_money/dépôt/' "$example/$file" > "renamed/$file"
+done
+
+python3 -B "$project/legacy/pack_writer.py" renamed/old-screens-en.json renamed/old/en.pack
+expect_exit 0 "$PROGRAM" renamed/menu.json renamed/translations --previous renamed/old --out kept
+expect_text out 'en: 3 screens, 7 of 8 routes kept'
+
 # If nobody gets the report, there are no packs to ship, and the same command can be run again.
 if [ -w /dev/full ]; then
   set -- "$PROGRAM" "$example/menu.json" "$example/translations" --previous old --out unreported
