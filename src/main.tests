@@ -1,8 +1,10 @@
 // These tests run the real main, and the real Python walker, on a simulated machine.
+import json
 import server/scenarios {
   CommandResult, check_all_or_nothing, check_concurrent, read_file_bytes, remove_file, run_command,
   write_file,
 }
+import ./pack { Choice, Screen }
 import ./walker { Walker }
 
 const menu_file: [u8] = embed "../example/menu.json"
@@ -109,6 +111,30 @@ test "an action of the previous packs may only go if it's retired" with scenario
 
     write_file("menu.json", without_airtime.replace("order_cheques", "buy_airtime"))
     expect run_command("{write_new} --previous old").stdout.contains("buy_airtime is gone")
+  })
+}
+
+test "any action that a previous pack can hold can be kept and pinned" (action: Text)
+    with scenarios {
+  choices = [Choice { key: "1", label: [], jump: :action(action) }]
+  previous = Pack { language: "en", screen_bytes: 99, screens: [Screen { title: [], choices }] }
+  name = json.quote(action)
+  with_example(() => {
+    write_file("old/en.pack", previous.encode())
+    write_file(
+      "menu.json",
+      `{ "screen_bytes": 99, "languages": ["en"], "pins": { "1": NAME },`.replace("NAME", name)
+        + `"choices": [{ "key": "1", "action": NAME }] }`.replace("NAME", name),
+    )
+
+    write_file(
+      "words/en.json",
+      `{ "more": "More", "back": "Back", "titles": { "home": "Hello" },`
+        + `"labels": { NAME: "Pay" } }`.replace("NAME", name),
+    )
+
+    expect run_command("{write_new} --previous old")
+      == CommandResult { stdout: "en: 1 screen, 1 of 1 routes kept\n" }
   })
 }
 
