@@ -22,6 +22,7 @@
 - Early screens are as full as the pins allow. The previous packs don't affect the split, so pin a route to keep it.
 - A pin with More in it splits that menu in every language, even one where it would fit.
 - A pin can't press Back, and has to reach its action with its last key.
+- An action's name may be any text. A language's or a menu's is ASCII letters, digits, _ and -.
 - An action may be in several places in the tree. Menus and actions with the same name share their words.
 - Every title and label has to be translated and not blank. Unused translations are ignored.
 - Only a title may have a line break, which is LF, U+0085, U+2028 or U+2029. No text may have another ASCII control character, or a brace that isn't part of a value.

@@ -163,5 +163,5 @@ pub fn Change.line(self) -> Text {
 
 fn dialed(keys: [Text]) -> Text { printable(keys.join("*")) }
 
-// The older writer allowed any characters in a key or an action's name.
+// An action's name may have any characters, and so may a key from the older writer.
 fn printable(text: Str) -> Text { printf.replace_control_chars(text) }

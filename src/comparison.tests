@@ -89,3 +89,9 @@ test "an old action's name can't forge a line of the report" {
   previous.screens[0].choices[0].jump = :action("a\nen: all kept")
   expect compare(previous.encode(), packed("2=b")).details().lines().size == 2
 }
+
+test "a new action's name can't forge a line of the report" {
+  var next = packed("1=b")
+  next.screens[0].choices[0].jump = :action("b\nen: all kept")
+  expect compare(packed("1=a").encode(), next).details().lines().size == 2
+}

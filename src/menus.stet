@@ -3,7 +3,7 @@ import json { Json }
 import ./pack { back_key, more_key }
 import ./template { ByteLimit }
 
-// Names appear in reports, and a language's in the names of its files.
+// The name of a language or a menu. An action's may be any text, as it could in the older packs.
 pub type Name = Text where is_name(it), "must be letters, digits, _ or -"
 
 pub type Key = Text
@@ -18,10 +18,10 @@ fn is_digits(text: Str) -> Bool { not text.is_empty() and text.bytes.all(c => c.
 
 pub data Menu { name: Name, items: List<Item> }
 pub data Item { key: Key, target: Target, pinned: Pinned? = none }
-pub type Target = action(Name) | menu(Menu)
+pub type Target = action(Text) | menu(Menu)
 
 // Keys that customers have memorized, and the action that they have to reach.
-pub data Pin { keys: List<Text>, action: Name }
+pub data Pin { keys: List<Text>, action: Text }
 
 // The page of its menu, from 0, that a pin needs an item to be on. `by` is that pin's keys.
 pub data Pinned { page: Size, by: Text }
@@ -42,11 +42,11 @@ data TreeJson is Json {
   languages: List<Name>,
   values: Map<Text, ByteLimit> = Map(),
   choices: List<ItemJson>,
-  pins: Map<Text, Name> = Map(),
+  pins: Map<Text, Text> = Map(),
   retired: List<Text> = [],
 }
 
-data ItemJson is Json { key: Key, action: Name?, menu: Name?, choices: List<ItemJson>? }
+data ItemJson is Json { key: Key, action: Text?, menu: Name?, choices: List<ItemJson>? }
 
 // Whether the menu has these choices and no others, in their order, all the way down.
 spec fn has_choices(menu: Menu, choices: [ItemJson]) -> Bool {
