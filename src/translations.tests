@@ -20,6 +20,10 @@ test "nothing may be left untranslated" {
   expect refusal(`"More"`, `" "`) == "the label of More is blank"
 }
 
+test "a label that's only a direction mark is blank" {
+  expect refusal("Water", "\u{200f}") == "the label of pay_water is blank"
+}
+
 test "only a title may have a line break, and nothing may have another control character" {
   expect refusal("Hello ", `Hello\n`) == "accepted"
   expect refusal("Water", `Water\n7 Gas`) == "the label of pay_water has a line break"
