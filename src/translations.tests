@@ -1,3 +1,5 @@
+import unicode
+
 const menu_file: [u8] = embed "../example/menu.json"
 const english: [u8] = embed "../example/translations/en.json"
 
@@ -22,6 +24,30 @@ test "nothing may be left untranslated" {
 
 test "a label that's only a direction mark is blank" {
   expect refusal("Water", "\u{200f}") == "the label of pay_water is blank"
+}
+
+// The characters at both ends of each range that has this Unicode property.
+fn edges(property: Str) -> List<Char> {
+  codes = unicode.property_ranges(property) else panic("no such property")
+  codes.map(code => Char.of(u32(code)) else panic("a surrogate"))
+}
+
+test "no title or label may be made only of characters that don't show" {
+  place = each(`"Hello {name}"`, `"Water"`, `"More"`, `"Back"`)
+  unseen = ["Default_Ignorable_Code_Point", "White_Space", "Cc"].flat_map(name => edges(name))
+  for c in unseen {
+    for text in ["{c}", " {c}\u{ad}{c}"] {
+      expect refusal(place, json.quote(text)).ends_with(" is blank")
+    }
+  }
+}
+
+test "a character that doesn't show may stand beside one that does" {
+  for c in edges("Default_Ignorable_Code_Point") {
+    for text in ["{c}م", "水{c}", "{c}?{c}", "{c}\{name}"] {
+      expect refusal("Water", text) == "accepted"
+    }
+  }
 }
 
 test "only a title may have a line break, and nothing may have another control character" {
