@@ -24,7 +24,7 @@
 - A pin can't press Back, and has to reach its action with its last key.
 - An action's name may be any text. A language's or a menu's is ASCII letters, digits, _ and -.
 - An action may be in several places in the tree. Menus and actions with the same name share their words.
-- Every title and label has to be translated and not blank. Unused translations are ignored.
+- Every title and label has to be translated and not blank. Spaces, direction marks and other characters that don't show count as blank. Unused translations are ignored.
 - Only a title may have a line break, which is LF, U+0085, U+2028 or U+2029. No text may have another ASCII control character, or a brace that isn't part of a value.
 - A previous route is kept if its keys reach the same action with the last of them, even if one of them now means Back.
 - A language that's in the previous folder but not in the menu file is reported as dropped, and its actions needn't be retired.

@@ -1,5 +1,6 @@
 // One language's words for the menu tree.
 import json { Json }
+import unicode
 import ./menus { Menu, Tree }
 import ./template { Piece, Template }
 
@@ -67,9 +68,13 @@ fn read_label(text: Str?, subject: Str, tree: Tree) -> Template {
 
 fn is_line_break(c: Char) -> Bool { c is '\n'..='\r' | '\u{85}' | '\u{2028}' | '\u{2029}' }
 
+fn is_visible(c: Char) -> Bool {
+  not c.is_space() and not unicode.is_default_ignorable(c) and unicode.category(c) is not :control
+}
+
 fn read_text(given: Str?, subject: Str, tree: Tree) -> Template {
   text = given else fail BadTranslation { reason: "{subject} is missing" }
-  if text.is_blank() { fail BadTranslation { reason: "{subject} is blank" } }
+  if not text.chars.any(is_visible) { fail BadTranslation { reason: "{subject} is blank" } }
   if text.bytes.any(c => (c < ' ' and c != '\n') or c == 0x7f) {
     fail BadTranslation { reason: "{subject} has a control character" }
   }
