@@ -3,8 +3,14 @@
 ## Open questions about the spec
 - **What is the parent of a menu's second screen?** Here it's the screen whose More led to it, so Back always undoes the last key. The other reading would send Back to the menu above, and leave no way to turn back a page.
 - **Which bytes count?** Here it's the UTF-8 of all that the phone shows, with one limit for all screens. A gateway that counts GSM-7 or UCS-2 would need another measure.
-- **"Every action stays reachable": since when?** Both readings are kept. Each action of the menu tree is in each pack, and an action of the previous pack may only go if the menu file retires it by name.
+- **"Every action stays reachable": since when?** Both readings are kept. Each action of the menu tree is in each pack, and an action of a language's previous pack may only go if the menu file retires it by name.
 - **Should a changed route that isn't pinned refuse the packs?** Here it's only reported, even if its keys now reach another action.
+- **Should a dropped or renamed language refuse the packs?** Here it's only reported as dropped. So if `en` becomes `en-KE`, none of its routes are compared, and an action that only its pack had goes without being retired. The menu file could be made to retire languages too.
+- **Which language is a previous pack in?** Here its file's name decides, and the language inside it is ignored. So an English pack that was copied to fr.pack is compared as French, with no warning. If the gateway goes by the language inside, a mismatch should stop the run.
+- **Do customers memorize keys that go back?** Here a route visits no screen twice, so those aren't compared. If an older pack's Back led from a second screen to the home menu, `3*98*0*2` can now start another action, and the report doesn't say so. It could list each Back that has changed.
+- **Who keeps a screen from showing a false choice?** A title may have a line break, and a value is limited only in bytes. So a title or a customer's name with `2 Balance` on a line of its own looks like a choice, and the walker shows it. A label that's only a value is blank if that value is empty. Titles could be held to one line, but only the gateway can check values.
+- **Should other characters that a phone may mangle be refused?** U+0080 to U+009F, which usually come from a wrong encoding, and marks that override the direction of text are accepted beside real words.
+- **Does the gateway read a key as text or as a number?** Here it's text, so `01` and `1` are different keys, and `00` isn't Back. An older pack's keys that aren't digits, such as `#`, can't be kept, and are reported as changed.
 - **No older pack or Python code was given,** so the format and the keys for More (98) and Back (0) were chosen here.
 
 ## Rules that must always hold
