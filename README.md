@@ -9,7 +9,7 @@ Build it with `stet build`, which needs Python 3.11 or later and a C compiler. T
     python3 legacy/pack_writer.py example/old-screens-en.json tmp/old/en.pack
     tmp/main example/menu.json example/translations --previous tmp/old --out tmp/new
 
-It prints what became of the previous routes. Keys that now reach another action are marked `WRONG ACTION`.
+It prints what became of the previous routes. A route is the keys that lead to an action without visiting a screen twice. Keys that now reach another action are marked `WRONG ACTION`.
 
     en: 3 screens, 7 of 8 routes kept
       changed: 4 reached order_cheques, and now has a wrong key; order_cheques is gone
@@ -48,9 +48,10 @@ Each language has a file such as [example/translations/en.json](example/translat
 - Given the sizes of a menu's lines and the screens that its pins need, the split that's chosen fits and keeps those pins. No split is found only if none exists. Working out those sizes and screens is only tested.
 - No allowed values make a text longer than the size that's counted for it.
 - No label's own words have a line break, of any kind that Unicode has. That doesn't cover the values that are inserted on the phone.
-- With `--previous`, each language that has a pack in that folder is compared with it before anything is saved, or is named in the report as dropped. No pack is written until the whole report has been printed.
-- The report has a line for each previous route whose keys no longer reach its action with the last of them, and no other route counts as changed. The line is marked `WRONG ACTION` if, and only if, those keys now start another action.
-- No pack is saved that can't reach an action of its previous pack, unless that action is retired.
+- With `--previous`, each language whose previous pack was read is compared with it before anything is saved, or is named in the report as dropped. That the right file is read for each language is only tested.
+- No pack is written until the whole report has been printed, however the run ends.
+- The report has a line for each previous route whose keys no longer reach its action with the last of them, and no other route counts as changed. The line is marked `WRONG ACTION` if, and only if, those keys now start another action. That it's under its own language's heading is only tested.
+- No pack is saved that can't reach an action of its previous pack, unless that action is retired. That doesn't cover a language that's dropped or renamed.
 
 Those last two start from the walker's list of the previous pack's routes, and that list is only tested. What the walker says of the new pack's routes is checked against the pack on every comparison, and a disagreement stops the program.
 
@@ -69,4 +70,4 @@ Those rules are about the pack before it's encoded, so the old walker also plays
 - That the written packs show the right words, and that the whole command refuses only what's impossible. test/random_menus.py compares it with a search of every split.
 - That the walker lists every route, that an action is called gone only if it is, and the rest of the report's wording. test/random_changes.py predicts the whole report or the refusal, for random changes to packs of the older writer.
 - That a kill, a power cut, a failing disk or a second run leaves all of the packs or none, and that the previous packs stay as they were.
-- Size: 24,000 actions in two languages take about 3 seconds. test/large.py also changes one of those actions, and checks the report.
+- Size: 24,000 actions in two languages, in menus of up to 40 choices, take about 3 seconds. test/large.py also changes one of those actions, and checks the report. A single menu's cost grows with the square of its length: measured by hand, 5,000 choices took 1 second and 250 MB, and 24,000 took 16 seconds and 6 GB.
