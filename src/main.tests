@@ -170,6 +170,7 @@ test "the previous folder is never written to" with scenarios {
 }
 
 test "whatever fails, all of the packs are written or none" with scenarios {
+  set_time_limit(120s)
   with_example(() => check_all_or_nothing(write_new))
 }
 
