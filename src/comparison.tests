@@ -1,19 +1,7 @@
 import runtime
 import sim
 import tasks
-import ./pack { Choice, Screen }
-
-// A pack of screens written as "1=action 2>screen", with a comma between screens.
-fn packed(screens: Str) -> Pack {
-  built =
-    screens.split(',').map(screen => Screen { title: [], choices: screen.words().map(choice) })
-  Pack { language: "en", screen_bytes: 160, screens: built }
-}
-
-fn choice(written: Str) -> Choice {
-  jump: Jump = if written[1] == '=' { :action(written[2..]) } else { :screen(written[2] - '0') }
-  Choice { key: written[..1], label: [], jump }
-}
+import ./helpers { packed }
 
 fn compared(previous: Str, next: Str) -> Comparison {
   compare(packed(previous).encode(), packed(next))

@@ -4,6 +4,7 @@ import server/scenarios {
   CommandResult, check_all_or_nothing, check_concurrent, read_file_bytes, remove_file, run_command,
   write_file,
 }
+import ./helpers { packed }
 import ./pack { Choice, Screen }
 import ./walker { Walker }
 
@@ -135,6 +136,83 @@ test "any action that a previous pack can hold can be kept and pinned" (action: 
 
     expect run_command("{write_new} --previous old")
       == CommandResult { stdout: "en: 1 screen, 1 of 1 routes kept\n" }
+  })
+}
+
+const bills_menu = `"choices": [{ "key": "1", "action": "balance" },`
+  + `{ "key": "2", "action": "send_money" }, { "key": "3", "menu": "bills", "choices": [`
+  + `{ "key": "1", "action": "pay_power" }, { "key": "2", "action": "pay_water" },`
+  + `{ "key": "3", "action": "pay_tv" }] }]`
+
+// Writes a menu file with these fields, and the same words for each language that the tests use.
+fn write_menu(fields: Str) {
+  write_file("menu.json", "\{ \"screen_bytes\": 120, {fields} }")
+  for language in ["en", "en-KE", "fr"] {
+    write_file(
+      "words/{language}.json",
+      `{ "more": "More", "back": "Back",`
+        + `"titles": { "home": "Bank", "bills": "Bills", "tv": "TV" },`
+        + `"labels": { "balance": "Balance", "send_money": "Send", "bills": "Bills", "tv": "TV",`
+        + `"pay_power": "Power", "pay_water": "Water", "pay_tv": "TV", "pay_rent": "Rent" } }`,
+    )
+  }
+}
+
+fn write_previous(language: Str, screens: Str) {
+  write_file("old/{language}.pack", packed(screens, language).encode())
+}
+
+fn expect_report(report: Str, languages: [Str] = ["en"]) {
+  expect run_command("{write_new} --previous old") == CommandResult { stdout: report }
+  for language in languages { expect read_file_bytes("new/{language}.pack") is not none }
+}
+
+// On the second page of bills, Back leads home.
+const paged_bills = "1=balance 2=send_money 3>1, 1=pay_power 2=pay_water 98>2 0>0, 3=pay_tv 0>0"
+
+test "a Back that now leads to another screen is reported" with scenarios {
+  with_example(() => {
+    write_previous("en", paged_bills)
+    write_menu(`"languages": ["en"], "pins": { "3*98*3": "pay_tv" },` + bills_menu)
+    expect_report("""
+      en: 3 screens, 5 of 5 routes kept
+        changed: 3*98*0 went back to the first screen, and now stops at another menu
+
+      """)
+  })
+}
+
+test "nothing is said of the ways back from a screen that's gone" with scenarios {
+  with_example(() => {
+    write_previous("en", paged_bills)
+    write_menu(`"languages": ["en"],` + bills_menu)
+    expect_report("""
+      en: 2 screens, 4 of 5 routes kept
+        changed: 3*98*3 reached pay_tv, and now has a wrong key; pay_tv is at 3*3
+
+      """)
+  })
+}
+
+test "changed ways back come between the changed routes and the new ones" with scenarios {
+  with_example(() => {
+    write_previous("en", "1=balance 2>1, 1=pay_water 2>2 9>0 0>0, 1=pay_tv 8>1 00>0 0>1")
+    write_menu(
+      `"languages": ["en"], "choices": [{ "key": "3", "action": "balance" },`
+        + `{ "key": "2", "menu": "bills", "choices": [{ "key": "1", "action": "pay_water" },`
+        + `{ "key": "2", "menu": "tv", "choices": [{ "key": "1", "action": "pay_tv" }] },`
+        + `{ "key": "9", "action": "pay_rent" }] }]`
+    )
+
+    expect_report("""
+      en: 3 screens, 2 of 3 routes kept
+        changed: 1 reached balance, and now has a wrong key; balance is at 3
+        WRONG ACTION: 2*9 went back to the first screen, and now reaches pay_rent
+        changed: 2*2*8 went back to 2, and now has a wrong key
+        changed: 2*2*00 went back to the first screen, and now has a wrong key
+        new: 2*9 reaches pay_rent
+
+      """)
   })
 }
 
