@@ -1,13 +1,14 @@
 #!/usr/bin/env python3
 """Has the built program replace random packs of the older writer, and predicts its whole report.
 
-The walker's own list of routes is on trial here, so the model never calls the walker.
+The walker's own lists of routes and ways back are on trial here, so the model never calls it.
 """
 
 import collections
 import json
 import os
 import random
+import re
 import subprocess
 import sys
 from pathlib import Path
@@ -84,6 +85,24 @@ def split_by_hand(rng, tree):
     ]
 
 
+def trails(screens, visited=(0,), keys=()):
+    """Yields the screens on the way to each screen, ending with that one, and the keys to it."""
+    yield visited, keys
+    for key, to in screens[visited[-1]].items():
+        if to not in ACTIONS and to not in visited:
+            yield from trails(screens, (*visited, to), (*keys, key))
+
+
+def add_ways_back(rng, screens):
+    """Adds choices such as "9 Main menu", with keys that a new pack may use for something else."""
+    for visited, _ in list(trails(screens)):
+        jumps = list(screens[visited[-1]].items())
+        for key in [*KEYS, "00"]:
+            if key not in screens[visited[-1]] and rng.random() < 0.3:
+                jumps.insert(rng.randint(0, len(jumps)), (key, rng.choice(visited)))
+        screens[visited[-1]] = dict(jumps)
+
+
 def old_pack(language, screens):
     def choice(key, to):
         return {"key": key, "label": "x", "action" if to in ACTIONS else "screen": to}
@@ -122,6 +141,54 @@ def change(screens, keys, action):
     return "changed", "stops at a menu"
 
 
+def screen_after(screens, keys):
+    """The screen that's shown after all of these keys, or None if there isn't one."""
+    place = 0
+    for key in keys:
+        place = screens[place].get(key)
+        if not isinstance(place, int):
+            return None
+    return place
+
+
+def changed_ways_back(old, new):
+    keys_to = {visited[-1]: keys for visited, keys in trails(old)}
+    for visited, keys in sorted(trails(old), key=lambda trail: trail[0][-1]):
+        if (here := screen_after(new, keys)) is None:
+            continue
+        for key, to in old[visited[-1]].items():
+            if to not in visited or (place := new[here].get(key)) == screen_after(new, keys_to[to]):
+                continue
+            kind, now = "changed", "has a wrong key" if place is None else "stops at another menu"
+            if place in ACTIONS:
+                kind, now = "WRONG ACTION", f"reaches {place}"
+            destination = "*".join(keys_to[to]) or "the first screen"
+            yield f"{kind}: {'*'.join([*keys, key])} went back to {destination}, and now {now}"
+
+
+def check_no_surprises(old, new, report):
+    """Presses every sequence of keys on both packs at once, however often it goes back.
+
+    It has to start the same action on both, unless the report warns of one of its keys, or it
+    opens a screen that's gone.
+    """
+    warned = set(re.findall(r"^  (?:changed|WRONG ACTION): (\S+) ", report, re.MULTILINE))
+    keys_to = {visited[-1]: keys for visited, keys in trails(old)}
+    visited, waiting = set(), [(0, 0, [])]
+    while waiting:
+        was, now, pressed = waiting.pop()
+        visited.add((was, now))
+        for key, to in old[was].items():
+            keys, place = (*keys_to[was], key), new[now].get(key)
+            if "*".join(keys) in warned:
+                continue
+            if to in ACTIONS or not isinstance(place, int):
+                dialed = "*".join([*pressed, key])
+                assert place == to or keys == keys_to.get(to), f"{dialed} changed, with no warning"
+            elif (to, place) not in visited:
+                waiting.append((to, place, [*pressed, key]))
+
+
 def expected_report(language, old, new):
     heading = f"{language}: {len(new)} screen{'s' * (len(new) != 1)}"
     if old is None:
@@ -136,6 +203,7 @@ def expected_report(language, old, new):
             lines.append(f"{kind}: {dialed} reached {action}, and now {now}; {action} is {at}")
     heading += f", {len(before) - len(lines)} of {len(before)} routes kept\n"
 
+    lines += changed_ways_back(old, new)
     known = {action for _, action in before}
     lines += [f"new: {'*'.join(keys)} reaches {to}" for keys, to in after if to not in known]
     return heading + "".join(f"  {line}\n" for line in lines)
@@ -160,6 +228,7 @@ def try_case(rng, folder):
 
     previous = {name: split_by_hand(rng, old_tree) for name in rng.sample([*LABELS, "cc"], 2)}
     for language, screens in previous.items():
+        add_ways_back(rng, screens)
         (folder / f"old/{language}.pack").write_bytes(old_pack(language, screens))
 
     command = [os.environ["PROGRAM"], "menu.json", ".", "--previous", "old", "--out", "new"]
@@ -182,12 +251,16 @@ def try_case(rng, folder):
         written = pack_format.decode((folder / f"new/{language}.pack").read_bytes())
         new = [{key: jump for key, _, jump in screen.choices} for screen in written.screens]
         expected += expected_report(language, previous.get(language), new)
+        if language in previous:
+            part = re.search(rf"^{language}: .*\n(  .*\n)*", run.stdout, re.MULTILINE)[0]
+            check_no_surprises(previous[language], new, part)
     expected += "cc: dropped, with all of its routes\n" * ("cc" in previous)
     assert run.stdout == expected, f"got:\n{run.stdout}expected:\n{expected}"
     return run.stdout
 
 
 PHRASES = ["WRONG ACTION", "wrong key", "last key", "at a menu", "is gone", "new:", "refused"]
+PHRASES += ["another menu", "back to 1", "screen, and now reaches", "screen, and now has a wrong"]
 seen = collections.Counter()
 for seed in [*range(200), 432]:  # With 432, old keys still work by way of Back.
     try:
