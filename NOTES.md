@@ -7,7 +7,7 @@
 - **Should a changed route that isn't pinned refuse the packs?** Here it's only reported, even if its keys now reach another action.
 - **Should a dropped or renamed language refuse the packs?** Here it's only reported as dropped. So if `en` becomes `en-KE`, none of its routes are compared, and an action that only its pack had goes without being retired. The menu file could be made to retire languages too.
 - **Which language is a previous pack in?** Here its file's name decides, and the language inside it is ignored. So an English pack that was copied to fr.pack is compared as French, with no warning. If the gateway goes by the language inside, a mismatch should stop the run.
-- **Do customers memorize keys that go back?** Here a route visits no screen twice, so those aren't compared. If an older pack's Back led from a second screen to the home menu, `3*98*0*2` can now start another action, and the report doesn't say so. It could list each Back that has changed.
+- **Should a screen with no action on or below it be missed?** Nothing is said of the ways back from a screen that's gone, since its routes are reported instead. But an older "5 Help" screen with only Back has no routes. If 5 now starts an action, so does `5*0*1`, and at most a `new:` line says so.
 - **Who keeps a screen from showing a false choice?** A title may have a line break, and a value is limited only in bytes. So a title or a customer's name with `2 Balance` on a line of its own looks like a choice, and the walker shows it. A label that's only a value is blank if that value is empty. Titles could be held to one line, but only the gateway can check values.
 - **Should other characters that a phone may mangle be refused?** U+0080 to U+009F, which usually come from a wrong encoding, and marks that override the direction of text are accepted beside real words.
 - **Does the gateway read a key as text or as a number?** Here it's text, so `01` and `1` are different keys, and `00` isn't Back. An older pack's keys that aren't digits, such as `#`, can't be kept, and are reported as changed.
@@ -20,6 +20,7 @@
 4. Back takes me to the screen that I came from.
 5. The bank gets a pack for every language or for none, and its previous packs are never touched.
 6. The bank is told of every route that no longer does what it did in the previous pack.
+7. The bank is told of every key that used to go back and now does something else, unless its screen is gone.
 
 ## Other rules
 - A choice has the same key on whichever screen it lands, and that key works only on the screen that shows it. So a split can add or remove a More, but never makes a key mean another choice.
@@ -33,6 +34,8 @@
 - Every title and label has to be translated and not blank. Spaces, direction marks and other characters that don't show count as blank. Unused translations are ignored.
 - Only a title may have a line break, which is LF, U+0085, U+2028 or U+2029. No text may have another ASCII control character, or a brace that isn't part of a value.
 - A previous route is kept if its keys reach the same action with the last of them, even if one of them now means Back.
+- A screen of the previous pack is gone if its keys no longer lead to a screen. Which menu that screen now shows doesn't matter.
+- Changed ways back come after a language's changed routes and before its `new:` lines, in the previous pack's order of screens and choices.
 - A language that's in the previous folder but not in the menu file is reported as dropped, and its actions needn't be retired.
 - The report is printed before the packs are saved, and if it can't be, none are. The save can still fail after that, so go by the exit code.
 - A run stops at the first problem that it finds.

@@ -19,6 +19,12 @@ It prints what became of the previous routes. A route is the keys that lead to a
     fr: 4 screens, no previous pack
     sw: 3 screens, no previous pack
 
+It also lists each way back that has changed. That's a key which led to its own screen or to one above it, and no longer leads to where that screen's keys do. These don't count as routes, and aren't listed if their own screen is gone. Like changed routes that aren't pinned, they don't refuse the packs.
+
+      changed: 3*98*0 went back to the first screen, and now stops at another menu
+      changed: 2*2*8 went back to 2, and now has a wrong key
+      WRONG ACTION: 2*9 went back to the first screen, and now reaches pay_rent
+
 The folder after `--out` has to be new. Leave out `--previous` if there are no packs yet. The exit code is 1 if the packs are refused, 2 if the command line is wrong or an input can't be read, and 3 if the report or the packs can't be written.
 
 The walker plays a pack as a phone would:
@@ -51,9 +57,10 @@ Each language has a file such as [example/translations/en.json](example/translat
 - With `--previous`, each language whose previous pack was read is compared with it before anything is saved, or is named in the report as dropped. That the right file is read for each language is only tested.
 - No pack is written until the whole report has been printed, however the run ends.
 - The report has a line for each previous route whose keys no longer reach its action with the last of them, and no other route counts as changed. The line is marked `WRONG ACTION` if, and only if, those keys now start another action. That it's under its own language's heading is only tested.
+- The report has a line for each previous way back that has changed and whose screen isn't gone, and no other counts as changed. The line is marked `WRONG ACTION` if, and only if, that key now starts an action.
 - No pack is saved that can't reach an action of its previous pack, unless that action is retired. That doesn't cover a language that's dropped or renamed.
 
-Those last two start from the walker's list of the previous pack's routes, and that list is only tested. What the walker says of the new pack's routes is checked against the pack on every comparison, and a disagreement stops the program.
+Those last three start from the walker's lists of the previous pack's routes and ways back, and those lists are only tested. What the walker says of the new pack's routes is checked against the pack on every comparison, and a disagreement stops the program.
 
 **Checked on every pack before it's written** (src/rules.stet, src/wording.stet). It's proved that a pack which passes keeps these rules. A failure here would be a bug, and stops the program.
 - Every screen fits the menu file's limit, whatever values within the file's limits are inserted.
@@ -68,6 +75,6 @@ Those rules are about the pack before it's encoded, so the old walker also plays
 **Only tested**
 - Reading the files, turning each language's file into its titles and labels, encoding packs, and all of the Python.
 - That the written packs show the right words, and that the whole command refuses only what's impossible. test/random_menus.py compares it with a search of every split.
-- That the walker lists every route, that an action is called gone only if it is, and the rest of the report's wording. test/random_changes.py predicts the whole report or the refusal, for random changes to packs of the older writer.
+- That the walker lists every route and way back, that an action is called gone only if it is, and the rest of the report's wording and order. test/random_changes.py predicts the whole report or the refusal, for random changes to packs of the older writer. It also presses every sequence of keys on both packs, and checks that none changes its action without a warning, unless it opens a screen that's gone.
 - That a kill, a power cut, a failing disk or a second run leaves all of the packs or none, and that the previous packs stay as they were.
-- Size: 24,000 actions in two languages, in menus of up to 40 choices, take about 3 seconds. test/large.py also changes one of those actions, and checks the report. A single menu's cost grows with the square of its length: measured by hand, 5,000 choices took 1 second and 250 MB, and 24,000 took 16 seconds and 6 GB.
+- Size: 24,000 actions in two languages, in menus of up to 40 choices, take about 3 seconds. test/large.py also changes one of those actions, and every Back, and checks the report. A single menu's cost grows with the square of its length: measured by hand, 5,000 choices took 1 second and 250 MB, and 24,000 took 16 seconds and 6 GB.

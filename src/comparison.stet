@@ -1,28 +1,33 @@
-// Uses the old walker to find what a new pack does with the previous pack's routes.
+// Uses the old walker to find what a new pack does with the previous pack's routes and ways back.
 import printf
 import ./pack { Jump, Pack }
-import ./walker { Ending, Route, Walker }
+import ./walker { Ending, Route, Survey, Walker, WayBack }
 
 // A route of the previous pack, where its keys lead now, and the keys that now reach its action.
 pub data Change { route: Route, ending: Ending, new_keys: List<Text>? }
 
-// What the pack `next` does with the routes that the walker found in the previous one.
+// A way back of the previous pack that no longer goes where it did, and where it leads now.
+pub data Detour { way: WayBack, ending: Ending }
+
+// What the pack `next` does with all that the walker found in the previous one.
 pub type Comparison {
-  pub readonly previous: ProofOnly<List<Route>>,
+  pub readonly previous: ProofOnly<Survey>,
   pub readonly next: ProofOnly<Pack>,
   previous_count: Size,
   pub readonly changes: List<Change>,
+  pub readonly detours: List<Detour>,
   added: List<Route>,  // The routes to actions that the previous pack didn't have.
 }
-  claim @previous_count == @previous.size
+  claim @previous_count == @previous.routes.size
 
   // The changes are exactly the previous routes that no longer lead to their action.
-  claim every route in @previous {
+  claim every route in @previous.routes {
     @next.leads_to(route.keys, route.action) or any change in @changes { change.route == route }
   }
 
   claim every change in @changes {
-    @previous.has(change.route) and not @next.leads_to(change.route.keys, change.route.action)
+    @previous.routes.has(change.route)
+      and not @next.leads_to(change.route.keys, change.route.action)
   }
 
   // What's said of each is true: the action that its keys now start, and the keys to use instead.
@@ -36,25 +41,51 @@ pub type Comparison {
     if change.new_keys is some(keys) { @next.leads_to(keys, change.route.action) }
   }
 
+  // The detours are exactly the previous ways back that now do something else.
+  claim every way in @previous.ways_back {
+    not is_diverted(way, @next) or any detour in @detours { detour.way == way }
+  }
+
+  claim every detour in @detours {
+    @previous.ways_back.has(detour.way) and is_diverted(detour.way, @next)
+  }
+
+  // What's said of each is true.
+  claim every detour in @detours {
+    match @next.place_after(detour.way.screen + [detour.way.key]) {
+      some(:action(name)) => detour.ending == :action(name)
+      some(:screen(_)) => detour.ending is :screen
+      none => detour.ending is :wrong_key
+    }
+  }
+
+// Whether the keys to the way's screen still lead to a screen, and from there its key doesn't lead
+// to where the keys of its old destination do.
+spec fn is_diverted(way: WayBack, next: Pack) -> Bool {
+  next.place_after(way.screen) is :screen(_)
+    and next.place_after(way.screen + [way.key]) != next.place_after(way.screen[..way.depth])
+}
+
 // All that the walker says of the new pack's bytes is checked against the pack itself. If they
 // disagree, there's a bug in the encoding or in the walker, and this panics.
 pub fn compare(previous: [u8], next: Pack) -> Comparison {
   claim if succeeds {
     result.next == next
-      and any Walker.routes(listed) returned routes {
-        listed == previous and result.previous == routes
+      and any Walker.survey(listed) returned survey {
+        listed == previous and result.previous == survey
       }
   }
 
   bytes = next.encode()
-  before = Walker.routes(previous)
+  before = Walker.survey(previous)
   after = Walker.routes(bytes)
   if not after.all(route => next.leads_to(route.keys, route.action)) {
     panic("the walker lists a route that the pack doesn't have")
   }
 
   // The walker lists no route that presses Back, but old keys may still work that way.
-  changed = missing_from(after, before).filter(route => not next.leads_to(route.keys, route.action))
+  changed =
+    missing_from(after, before.routes).filter(route => not next.leads_to(route.keys, route.action))
   endings = Walker.walk(bytes, changed.map(route => route.keys))
 
   // The routes are reversed so that, of several routes to one action, the first is kept.
@@ -69,14 +100,22 @@ pub fn compare(previous: [u8], next: Pack) -> Comparison {
     panic("the walker and the pack disagree on where keys lead")
   }
 
-  known = Set.of(before.map(route => route.action))
+  known = Set.of(before.routes.map(route => route.action))
   Comparison {
     previous: proof_only(before),
     next: proof_only(next),
-    previous_count: before.size,
+    previous_count: before.routes.size,
     changes,
+    detours: before.ways_back.filter_map(way => detour_of(way, next)),
     added: after.filter(route => not known.has(route.action)),
   }
+}
+
+fn detour_of(way: WayBack, next: Pack) -> Detour? {
+  :screen(from) = next.follow(way.screen) else return none
+  place = next.press(from, way.key)
+  if place == next.follow(way.screen[..way.depth]) { return none }
+  Detour { way, ending: ending_of(place) }
 }
 
 fn ending_of(place: Jump?) -> Ending {
@@ -99,7 +138,7 @@ fn missing_from(after: [Route], before: [Route]) -> List<Route> {
 
 // Whether each action of the previous pack is retired, or can still be reached.
 pub spec fn Comparison.keeps_actions(self, retired: Set<Text>) -> Bool {
-  every route in @previous {
+  every route in @previous.routes {
     retired.has(route.action)
       or any keys: List<Text> { @next.place_after(keys) == :action(route.action) }
   }
@@ -108,7 +147,7 @@ pub spec fn Comparison.keeps_actions(self, retired: Set<Text>) -> Bool {
 // The previous pack's actions that the new one can't reach, apart from those that are meant to go.
 pub fn Comparison.lost_actions(self, retired: Set<Text>) -> List<Text> {
   // No action goes unnoticed: each is listed, or retired, or can still be reached.
-  claim every route in @previous {
+  claim every route in @previous.routes {
     result.has(route.action)
       or retired.has(route.action)
       or any keys: List<Text> { @next.leads_to(keys, route.action) }
@@ -128,12 +167,19 @@ pub fn Comparison.summary(self) -> Text {
   "{@previous_count - @changes.size} of {@previous_count} routes kept"
 }
 
-// An indented line for each change, and then for each new action.
+// An indented line for each change, then for each detour, and then for each new action.
 pub fn Comparison.details(self) -> Text {
   claim every change in @changes { result.contains(change.line()) }
+  claim every detour in @detours { result.contains(detour.line()) }
 
   var lines = ""
   for change in @changes { lines.add(change.line()) }
+  for at, detour in @detours {
+    invariant every done in @detours[..at] { lines.contains(done.line()) }
+
+    lines.add(detour.line())
+  }
+
   for route in @added {
     lines.add("  new: {dialed(route.keys)} reaches {printable(route.action)}\n")
   }
@@ -159,6 +205,23 @@ pub fn Change.line(self) -> Text {
   action = printable(@route.action)
   instead = if @new_keys is some(keys) { "is at {dialed(keys)}" } else { "is gone" }
   "  {kind}: {dialed(@route.keys)} reached {action}, and now {now}; {action} {instead}\n"
+}
+
+pub fn Detour.line(self) -> Text {
+  // The mark is there if, and only if, the key now starts an action.
+  claim result.starts_with("  WRONG ACTION: ") == (@ending is :action(_))
+
+  // The line says which way back it's about.
+  claim result.contains(": {dialed(@way.screen + [@way.key])} went back to ")
+
+  (kind, now) = match @ending {
+    :action(name) => ("WRONG ACTION", "reaches {printable(name)}")
+    :screen => ("changed", "stops at another menu")
+    :wrong_key => ("changed", "has a wrong key")
+  }
+
+  destination = if @way.depth == 0 { "the first screen" } else { dialed(@way.screen[..@way.depth]) }
+  "  {kind}: {dialed(@way.screen + [@way.key])} went back to {destination}, and now {now}\n"
 }
 
 fn dialed(keys: [Text]) -> Text { printable(keys.join("*")) }

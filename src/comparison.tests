@@ -39,6 +39,26 @@ test "keys that still reach their action by way of Back are kept" {
     == "  WRONG ACTION: 1*0*2 reached b, and now reaches a; b is at 1*3\n"
 }
 
+test "a key that led to its own screen is a way back too" {
+  expect details("1>1 0>0, 1=a 5>1", "1>1, 1=a 5>0")
+    == "  changed: 0 went back to the first screen, and now has a wrong key\n"
+      + "  changed: 1*5 went back to 1, and now stops at another menu\n"
+}
+
+test "a way back whose screen's keys now start an action isn't reported" {
+  expect details("1>1, 1=a 0>0", "1=a")
+    == "  changed: 1*1 reached a, and now reaches it before the last key; a is at 1\n"
+}
+
+test "ways back are listed in the order of the previous screens, and don't count as routes" {
+  found = compared("1>2 2>1, 9>0 1=a 8>1, 1=b 0>0", "1>1 2>2, 1=b, 1=a")
+  expect found.summary() == "2 of 2 routes kept" and found.lost_actions(Set()).is_empty()
+  expect found.details()
+    == "  changed: 2*9 went back to the first screen, and now has a wrong key\n"
+      + "  changed: 2*8 went back to 2, and now has a wrong key\n"
+      + "  changed: 1*0 went back to the first screen, and now has a wrong key\n"
+}
+
 test "a lost shortcut is reported, though its action is still where it was" {
   found = compared("1>1 2=a, 1=a", "1>1, 1=a")
   expect found.summary() == "1 of 2 routes kept"
@@ -65,10 +85,7 @@ test "a walker that's wrong about the new pack stops the program" {
   Walker.walk.answer_next([each(Ending.screen, :wrong_key, :action("a"))])
   expect stopped("1=a", "1=b").contains("disagree on where keys lead")
 
-  for _ in 0..2 {
-    Walker.routes.answer_next([Route { keys: ["1"], action: "a" }])
-  }
-
+  Walker.routes.answer_next([Route { keys: ["1"], action: "a" }])
   expect stopped("1=a", "1=b").contains("lists a route that the pack doesn't have")
 }
 
@@ -76,6 +93,15 @@ test "an old action's name can't forge a line of the report" {
   var previous = packed("1=a")
   previous.screens[0].choices[0].jump = :action("a\nen: all kept")
   expect compare(previous.encode(), packed("2=b")).details().lines().size == 2
+}
+
+test "a way back's keys and its new action can't forge a line of the report" {
+  var previous = packed("1>1, 1=a 9>1"), next = packed("1>1, 1=a 9=a")
+  previous.screens[0].choices[0].key = "1\n"
+  next.screens[0].choices[0].key = "1\n"
+  next.screens[1].choices[1].jump = :action("b\n")
+  expect compare(previous.encode(), next).details().lines()[0]
+    == "  WRONG ACTION: 1\u{fffd}*9 went back to 1\u{fffd}, and now reaches b\u{fffd}"
 }
 
 test "a new action's name can't forge a line of the report" {

@@ -73,17 +73,24 @@ pub fn Pack.walk(self, keys: [Text]) -> Jump? {
   place
 }
 
+// Where the last of these keys leads, or none if a key is wrong or comes after an action.
+pub fn Pack.follow(self, keys: [Text]) -> Jump? {
+  claim result == @place_after(keys)
+
+  var place: Jump = :screen(0)
+  for key in keys {
+    :screen(from) = place else return none
+    place = try @press(from, key)
+  }
+
+  place
+}
+
 // Whether these keys, from the first screen, reach this action with the last of them.
 pub fn Pack.leads_to(self, keys: [Text], action: Str) -> Bool {
   claim result == (@place_after(keys) is :action(reached) and reached == action)
 
-  var place: Jump = :screen(0)
-  for key in keys {
-    :screen(from) = place else return false
-    place = @press(from, key) else return false
-  }
-
-  place is :action(reached) and reached == action
+  @follow(keys) is :action(reached) and reached == action
 }
 
 pub fn Pack.encode(self) -> List<u8> {

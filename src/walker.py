@@ -2,7 +2,7 @@
 
 import menu_walker
 import pack_format
-from stet import BadPack, Ending, Route
+from stet import BadPack, Ending, Route, Survey, WayBack
 
 
 def load(pack):
@@ -12,8 +12,28 @@ def load(pack):
         raise BadPack(str(problem)) from None
 
 
+def list_routes(walker):
+    return [Route(keys, action) for keys, action in walker.routes()]
+
+
+def list_ways_back(walker):
+    # The screens form a tree, so a jump that leads no deeper leads to this screen or one above it.
+    paths = pack_format.paths(walker.pack)
+    return [
+        WayBack(keys, key, len(paths[jump]))
+        for index, keys in sorted(paths.items())
+        for key, jump in walker.jumps[index].items()
+        if isinstance(jump, int) and len(paths[jump]) <= len(keys)
+    ]
+
+
 def routes(pack):
-    return [Route(keys, action) for keys, action in load(pack).routes()]
+    return list_routes(load(pack))
+
+
+def survey(pack):
+    walker = load(pack)
+    return Survey(list_routes(walker), list_ways_back(walker))
 
 
 def ending(place):

@@ -2,6 +2,13 @@
 
 pub data Route { keys: List<Text>, action: Text }
 
+// A key that leads to its own screen or to one above it. `screen` is the keys that lead to its
+// screen, and the first `depth` of them lead to where it goes.
+pub data WayBack { screen: List<Text>, key: Text, depth: Size } where depth <= screen.size
+
+// What customers may know of a pack. Each list is in the order of its screens and their choices.
+pub data Survey { routes: List<Route>, ways_back: List<WayBack> }
+
 // An action ends the menu, so keys reach it even if some are left over.
 pub type Ending = action(Text) | screen | wrong_key
 
@@ -10,6 +17,9 @@ pub data BadPack { reason: Text }
 pub port Walker {
   // Every way to an action that visits no screen twice.
   routes(pack: [u8]) readonly -> List<Route> fails BadPack
+
+  // Those routes, and the ways back that they leave out.
+  survey(pack: [u8]) readonly -> Survey fails BadPack
 
   // Where each sequence of keys leads.
   walk(pack: [u8], sequences: [List<Text>]) readonly -> List<Ending> fails BadPack

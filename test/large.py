@@ -5,8 +5,14 @@ import json
 import os
 import re
 import subprocess
+import sys
 import time
 from pathlib import Path
+
+sys.dont_write_bytecode = True
+sys.path.insert(0, str(Path(__file__).resolve().parent.parent / "legacy"))
+
+import pack_format
 
 LANGUAGES = ["aa", "bb"]
 
@@ -53,12 +59,31 @@ def expect_report(run, kept, routes, lines):
     assert found == sum(expected, []), found[:5]
 
 
+def send_backs_home(folder, into):
+    """Copies the packs with each Back leading to the first screen. Returns the keys that changed."""
+    Path(into).mkdir()
+    for language in LANGUAGES:
+        pack = pack_format.decode(Path(folder, f"{language}.pack").read_bytes())
+        for screen in pack.screens[1:]:
+            screen.choices[-1] = screen.choices[-1]._replace(jump=0)
+        Path(into, f"{language}.pack").write_bytes(pack_format.encode(pack))
+    paths = sorted(pack_format.paths(pack).items())
+    return ["*".join([*keys, "0"]) for _, keys in paths if len(keys) > 1]
+
+
 def run(case, choices, pins, routes, last_keys):
-    """Compares the packs with themselves, and then puts another action in place of the last."""
+    """Compares the packs with themselves, changes each Back, and then replaces the last action."""
     assert build(choices, pins, "--out", case).returncode == 0
     started = time.monotonic()
     expect_report(build(choices, pins, "--previous", case, "--out", f"{case}2"), routes, routes, [])
     print(f"{case}: {time.monotonic() - started:.1f} s")
+
+    lines = [
+        f"  changed: {keys} went back to the first screen, and now stops at another menu"
+        for keys in send_backs_home(case, f"{case}_homeward")
+    ]
+    options = ["--previous", f"{case}_homeward", "--out", f"{case}_homeward2"]
+    expect_report(build(choices, pins, *options), routes, routes, lines)
 
     gone = last_action(choices)["action"]
     last_action(choices)["action"] = "other"
