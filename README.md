@@ -44,12 +44,13 @@ The menu file is JSON, like [example/menu.json](example/menu.json).
 | `values` | Optional. The most bytes of each value that a text may insert, as `{name}` does |
 | `pins` | Optional. Key sequences, such as `3*98*4`, and the action that each has to reach |
 | `retired` | Optional. Actions of the previous packs that are meant to go |
+| `retired_languages` | Optional. Languages of the previous packs that are meant to go. None may also be in `languages` |
 
 Each language has a file such as [example/translations/en.json](example/translations/en.json), with its words for `more` and `back`, `titles` for `home` and each other menu, and `labels` for each menu and action. legacy/pack_format.py describes the packs.
 
 ## How sure it is
 **Proved**
-- The tree that packs are checked against has the menu file's limits, languages, choices, pins and retired actions, all of them and no others. The proof starts from the decoded JSON.
+- The tree that packs are checked against has the menu file's limits, languages, choices, pins, and retired actions and languages, all of them and no others. The proof starts from the decoded JSON.
 - Packs are saved once, with one for each listed language, and each has passed the checks below against that tree. The only code that writes files adds a file named for each language, and never asks to replace a folder. What goes into those files is only tested.
 - Given the sizes of a menu's lines and the screens that its pins need, the split that's chosen fits and keeps those pins. No split is found only if none exists. Working out those sizes and screens is only tested.
 - No allowed values make a text longer than the size that's counted for it.

@@ -32,7 +32,8 @@ pub data Tree {
   values: Map<Text, ByteLimit>,
   home: Menu,
   pins: List<Pin>,
-  retired: Set<Text>,  // Actions of the previous packs that are meant to go.
+  retired: Set<Text>,            // Actions of the previous packs that are meant to go.
+  retired_languages: Set<Text>,  // Likewise for their languages, which may be any text.
 }
 
 pub data BadMenus { reason: Text }
@@ -44,6 +45,7 @@ data TreeJson is Json {
   choices: List<ItemJson>,
   pins: Map<Text, Text> = Map(),
   retired: List<Text> = [],
+  retired_languages: List<Text> = [],
 }
 
 data ItemJson is Json { key: Key, action: Text?, menu: Name?, choices: List<ItemJson>? }
@@ -71,6 +73,9 @@ spec fn is_read_from(tree: Tree, given: TreeJson) -> Bool {
     and tree.pins.size == listed.size
     and every at, pin in tree.pins { is_pin(pin, listed[at].key, listed[at].value) }
     and every action: Text { tree.retired.has(action) == given.retired.has(action) }
+    and every language: Text {
+      tree.retired_languages.has(language) == given.retired_languages.has(language)
+    }
 }
 
 spec fn is_pin(pin: Pin, dialed: Str, action: Str) -> Bool {
@@ -98,6 +103,11 @@ fn build_tree(given: TreeJson) -> Tree {
     fail BadMenus { reason: "the language {language} is listed twice" }
   }
 
+  retired_languages = Set.of(given.retired_languages)
+  if given.languages.first_where(language => retired_languages.has(language)) is some(language) {
+    fail BadMenus { reason: "the language {language} is in both languages and retired_languages" }
+  }
+
   var home = build_menu("home", given.choices), pins = List<Pin>()
   for dialed, action in given.pins {
     pin = Pin { keys: dialed.split('*').map(key => Text(key)), action }
@@ -112,6 +122,7 @@ fn build_tree(given: TreeJson) -> Tree {
     home,
     pins,
     retired: Set.of(given.retired),
+    retired_languages,
   }
 }
 

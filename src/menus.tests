@@ -35,6 +35,14 @@ test "each language is a plain name, and is listed once" {
   expect refusal(`"en", "fr", "sw"`, "") == "there are no languages"
 }
 
+test "a retired language may be any text, unless it's also one to write" (language: Text) {
+  retired = `"retired_languages": ["de", NAME, "de"], "values"`
+  expect refusal(`"values"`, retired.replace("NAME", `"sw"`))
+    == "the language sw is in both languages and retired_languages"
+  expect (refusal(`"values"`, retired.replace("NAME", json.quote(language))) == "accepted")
+    == (language is not "en" | "fr" | "sw")
+}
+
 test "a misspelled field, or a limit that a pack can't hold, is refused" {
   expect refusal(`"values"`, `"value"`) == "line 4: value isn't allowed here. Did you mean values?"
   expect refusal("120", each("0", "65536")).contains("screen_bytes")
