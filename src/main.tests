@@ -31,7 +31,7 @@ fn with_example(scene: fn()) {
 
 fn expect_failure(arguments: Str, exit_code: Int, message: Str) {
   expect run_command(arguments) == CommandResult { exit_code, stderr: "menupacks: {message}\n" }
-  expect read_file_bytes("new/en.pack") is none
+  for language in ["en", "en-KE", "fr"] { expect read_file_bytes("new/{language}.pack") is none }
 }
 
 test "each language gets a pack that the old walker can play" with scenarios {
@@ -213,6 +213,54 @@ test "changed ways back come between the changed routes and the new ones" with s
         new: 2*9 reaches pay_rent
 
       """)
+  })
+}
+
+const balance_menu = `"choices": [{ "key": "1", "action": "balance" }]`
+
+test "a language of the previous packs may only go if it's retired" with scenarios {
+  with_example(() => {
+    write_previous("en", "1=balance")
+    write_previous("sw", "1=balance")
+    retired = each("", `"retired_languages": ["SW", "sw.pack"], "retired": ["sw"],`)
+    write_menu(`"languages": ["en"],` + retired + balance_menu)
+    expect_failure(
+      "{write_new} --previous old",
+      1,
+      "refused: sw: this language has a previous pack, but isn't in languages or retired_languages",
+    )
+  })
+}
+
+test "an action of a retired language may only go if it's retired too" with scenarios {
+  with_example(() => {
+    write_previous("en", "1=balance 4=cheque_book")
+    renamed = `"languages": ["en-KE"], "retired_languages": ["en", "de"],` + balance_menu
+    write_menu(renamed)
+    expect_failure(
+      "{write_new} --previous old",
+      1,
+      "refused: en: these actions are gone, and aren't listed as retired: cheque_book",
+    )
+
+    write_menu(renamed + `, "retired": ["cheque_book"]`)
+    expect_report("en-KE: 1 screen, no previous pack\nen: dropped, with all of its routes\n", [
+      "en-KE",
+    ])
+
+    expect read_file_bytes("new/en.pack") is none
+  })
+}
+
+test "a retired language's pack is read like any other" with scenarios {
+  with_example(() => {
+    write_file("old/sw.pack", "MPK1 and no more")
+    write_menu(`"languages": ["en"], "retired_languages": ["sw"],` + balance_menu)
+    expect_failure(
+      "{write_new} --previous old",
+      2,
+      "the previous sw.pack can't be read: its checksum is wrong",
+    )
   })
 }
 
