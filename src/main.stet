@@ -14,6 +14,7 @@ import ./pack { Pack }
 import ./rehearsal
 import ./rules { Approved }
 import ./translations
+import ./walker { Walker }
 
 // Only `save` writes files, and it takes only packs that have been approved.
 claim never uses files except [files.read, save]
@@ -164,10 +165,28 @@ spec fn is_full_set(packs: [Approved], tree: Tree) -> Bool {
   }
 }
 
+// Whether each previous language is still listed, or else is retired by name, and has no action
+// that goes without being retired.
+spec fn keeps_languages(tree: Tree, previous: Map<Text, List<u8>>) -> Bool {
+  every language, old_bytes in previous {
+    tree.languages.any(listed => listed[..] == language) or may_go(language, old_bytes, tree)
+  }
+}
+
+spec fn may_go(language: Text, previous: [u8], tree: Tree) -> Bool {
+  tree.retired_languages.has(language)
+    and any Walker.survey(old_bytes) returned survey {
+      old_bytes == previous and every route in survey.routes {
+        tree.home.offers(route.action) or tree.retired.has(route.action)
+      }
+    }
+}
+
 // Builds each language's pack, and returns them with the report.
 fn prepare(tree: Tree, folder: Path, previous: Map<Text, List<u8>>) -> (List<Approved>, Text) {
   claim if succeeds { is_full_set(result.0, tree) }
   claim if succeeds { are_reviewed(result.0, previous, result.1) }
+  claim if succeeds { keeps_languages(tree, previous) }
 
   // A language that had a pack, and gets none, is named.
   claim if succeeds {
@@ -206,6 +225,14 @@ fn run(options: Options) {
       or last read_packs returned previous
         and last prepare returned prepared
         and are_reviewed(packs, previous, prepared.1)
+  }
+
+  // No language, and none of its actions, goes unless the menu file retires it.
+  claim before save(_, _, _) {
+    options.previous is none
+      or last read_packs returned previous
+        and last menus.parse returned tree
+        and keeps_languages(tree, previous)
   }
 
   // However the run ends, no pack is written until all of that review's report has been printed.
