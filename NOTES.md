@@ -5,7 +5,6 @@
 - **Which bytes count?** Here it's the UTF-8 of all that the phone shows, with one limit for all screens. A gateway that counts GSM-7 or UCS-2 would need another measure.
 - **"Every action stays reachable": since when?** Both readings are kept. Each action of the menu tree is in each pack, and an action of a language's previous pack may only go if the menu file retires it by name.
 - **Should a changed route that isn't pinned refuse the packs?** Here it's only reported, even if its keys now reach another action.
-- **Should a dropped or renamed language refuse the packs?** Here it's only reported as dropped. So if `en` becomes `en-KE`, none of its routes are compared, and an action that only its pack had goes without being retired. The menu file could be made to retire languages too.
 - **Which language is a previous pack in?** Here its file's name decides, and the language inside it is ignored. So an English pack that was copied to fr.pack is compared as French, with no warning. If the gateway goes by the language inside, a mismatch should stop the run.
 - **Should a screen with no action on or below it be missed?** Nothing is said of the ways back from a screen that's gone, since its routes are reported instead. But an older "5 Help" screen with only Back has no routes. If 5 now starts an action, so does `5*0*1`, and at most a `new:` line says so.
 - **Who keeps a screen from showing a false choice?** A title may have a line break, and a value is limited only in bytes. So a title or a customer's name with `2 Balance` on a line of its own looks like a choice, and the walker shows it. A label that's only a value is blank if that value is empty. Titles could be held to one line, but only the gateway can check values.
@@ -21,6 +20,7 @@
 5. The bank gets a pack for every language or for none, and its previous packs are never touched.
 6. The bank is told of every route that no longer does what it did in the previous pack.
 7. The bank is told of every key that used to go back and now does something else, unless its screen is gone.
+8. No language, and none of its actions, goes unless the bank retires it by name.
 
 ## Other rules
 - A choice has the same key on whichever screen it lands, and that key works only on the screen that shows it. So a split can add or remove a More, but never makes a key mean another choice.
@@ -36,6 +36,6 @@
 - A previous route is kept if its keys reach the same action with the last of them, even if one of them now means Back.
 - A screen of the previous pack is gone if its keys no longer lead to a screen. Which menu that screen now shows doesn't matter.
 - Changed ways back come after a language's changed routes and before its `new:` lines, in the previous pack's order of screens and choices.
-- A language that's in the previous folder but not in the menu file is reported as dropped, and its actions needn't be retired.
+- A retired language may be any text, and is ignored if it has no previous pack. If it has one, that pack has to be readable.
 - The report is printed before the packs are saved, and if it can't be, none are. The save can still fail after that, so go by the exit code.
 - A run stops at the first problem that it finds.

@@ -25,6 +25,8 @@ It also lists each way back that has changed. That's a key which led to its own 
       changed: 2*2*8 went back to 2, and now has a wrong key
       WRONG ACTION: 2*9 went back to the first screen, and now reaches pay_rent
 
+A language that has a previous pack has to be in `languages` or `retired_languages`, or the packs are refused. A retired one gets only the line `sw: dropped, with all of its routes`, and each of its actions has to be in the menu tree or in `retired`. To rename a language, retire the old name and list the new one. **A renamed language's routes and ways back aren't compared,** so pin the routes that matter.
+
 The folder after `--out` has to be new. Leave out `--previous` if there are no packs yet. The exit code is 1 if the packs are refused, 2 if the command line is wrong or an input can't be read, and 3 if the report or the packs can't be written.
 
 The walker plays a pack as a phone would:
@@ -55,11 +57,11 @@ Each language has a file such as [example/translations/en.json](example/translat
 - Given the sizes of a menu's lines and the screens that its pins need, the split that's chosen fits and keeps those pins. No split is found only if none exists. Working out those sizes and screens is only tested.
 - No allowed values make a text longer than the size that's counted for it.
 - No label's own words have a line break, of any kind that Unicode has. That doesn't cover the values that are inserted on the phone.
-- With `--previous`, each language whose previous pack was read is compared with it before anything is saved, or is named in the report as dropped. That the right file is read for each language is only tested.
+- With `--previous`, each language whose previous pack was read is compared with it before anything is saved, or is in `retired_languages` and is named in the report as dropped. That the right file is read for each language is only tested.
 - No pack is written until the whole report has been printed, however the run ends.
 - The report has a line for each previous route whose keys no longer reach its action with the last of them, and no other route counts as changed. The line is marked `WRONG ACTION` if, and only if, those keys now start another action. That it's under its own language's heading is only tested.
 - The report has a line for each previous way back that has changed and whose screen isn't gone, and no other counts as changed. The line is marked `WRONG ACTION` if, and only if, that key now starts an action.
-- No pack is saved that can't reach an action of its previous pack, unless that action is retired. That doesn't cover a language that's dropped or renamed.
+- No pack is saved that can't reach an action of its previous pack, unless that action is retired. Nor are any saved if a retired language had an action that's neither in the menu tree nor retired.
 
 Those last three start from the walker's lists of the previous pack's routes and ways back, and those lists are only tested. What the walker says of the new pack's routes is checked against the pack on every comparison, and a disagreement stops the program.
 

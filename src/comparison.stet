@@ -68,16 +68,10 @@ spec fn is_diverted(way: WayBack, next: Pack) -> Bool {
 
 // All that the walker says of the new pack's bytes is checked against the pack itself. If they
 // disagree, there's a bug in the encoding or in the walker, and this panics.
-pub fn compare(previous: [u8], next: Pack) -> Comparison {
-  claim if succeeds {
-    result.next == next
-      and any Walker.survey(listed) returned survey {
-        listed == previous and result.previous == survey
-      }
-  }
+pub fn compare(before: Survey, next: Pack) -> Comparison {
+  claim if succeeds { result.previous == before and result.next == next }
 
   bytes = next.encode()
-  before = Walker.survey(previous)
   after = Walker.routes(bytes)
   if not after.all(route => next.leads_to(route.keys, route.action)) {
     panic("the walker lists a route that the pack doesn't have")

@@ -3,8 +3,10 @@ import sim
 import tasks
 import ./helpers { packed }
 
+fn surveyed(previous: Pack) -> Survey { Walker.survey(previous.encode()) }
+
 fn compared(previous: Str, next: Str) -> Comparison {
-  compare(packed(previous).encode(), packed(next))
+  compare(surveyed(packed(previous)), packed(next))
 }
 
 fn details(previous: Str, next: Str) -> Text { compared(previous, next).details() }
@@ -92,7 +94,7 @@ test "a walker that's wrong about the new pack stops the program" {
 test "an old action's name can't forge a line of the report" {
   var previous = packed("1=a")
   previous.screens[0].choices[0].jump = :action("a\nen: all kept")
-  expect compare(previous.encode(), packed("2=b")).details().lines().size == 2
+  expect compare(surveyed(previous), packed("2=b")).details().lines().size == 2
 }
 
 test "a way back's keys and its new action can't forge a line of the report" {
@@ -100,12 +102,12 @@ test "a way back's keys and its new action can't forge a line of the report" {
   previous.screens[0].choices[0].key = "1\n"
   next.screens[0].choices[0].key = "1\n"
   next.screens[1].choices[1].jump = :action("b\n")
-  expect compare(previous.encode(), next).details().lines()[0]
+  expect compare(surveyed(previous), next).details().lines()[0]
     == "  WRONG ACTION: 1\u{fffd}*9 went back to 1\u{fffd}, and now reaches b\u{fffd}"
 }
 
 test "a new action's name can't forge a line of the report" {
   var next = packed("1=b")
   next.screens[0].choices[0].jump = :action("b\nen: all kept")
-  expect compare(packed("1=a").encode(), next).details().lines().size == 2
+  expect compare(surveyed(packed("1=a")), next).details().lines().size == 2
 }

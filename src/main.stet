@@ -14,7 +14,7 @@ import ./pack { Pack }
 import ./rehearsal
 import ./rules { Approved }
 import ./translations
-import ./walker { Walker }
+import ./walker { Survey, Walker }
 
 // Only `save` writes files, and it takes only packs that have been approved.
 claim never uses files except [files.read, save]
@@ -87,14 +87,26 @@ fn read_packs(folder: Path) -> Map<Text, List<u8>> {
   packs
 }
 
+fn survey_previous(language: Str, previous: [u8]) -> Survey {
+  Walker.survey(previous) catch e {
+    fail Failure.unreadable("the previous {language}.pack can't be read: {e.reason}")
+  }
+}
+
+fn lost_refusal(language: Str, lost: [Text]) -> Failure {
+  :refused("{language}: these actions are gone, and aren't listed as retired: {lost.join(", ")}")
+}
+
 // Whether the pack was compared with this previous one, lost no action that isn't retired, and has
 // all of its changes in the report.
 spec fn is_reviewed(built: Pack, previous: [u8], retired: Set<Text>, report: [u8]) -> Bool {
-  any comparison.compare(old_bytes, next) returned found {
-    old_bytes == previous
-      and next == built
-      and found.keeps_actions(retired)
-      and report.contains(found.details())
+  any Walker.survey(old_bytes) returned survey {
+    old_bytes == previous and any comparison.compare(before, next) returned found {
+      before == survey
+        and next == built
+        and found.keeps_actions(retired)
+        and report.contains(found.details())
+    }
   }
 }
 
@@ -114,16 +126,13 @@ fn review(built: Pack, previous: [u8]?, retired: Set<Text>) -> Text {
 
   heading = "{built.language}: {built.screens.size.with_noun("screen", "screens")}"
   old_bytes = previous else return "{heading}, no previous pack\n"
-  found = comparison.compare(old_bytes, built) catch e {
-    fail Failure.unreadable("the previous {built.language}.pack can't be read: {e.reason}")
+  survey = survey_previous(built.language, old_bytes)
+  found = comparison.compare(survey, built) catch e {
+    panic("the walker can't read a new pack: {e.reason}")
   }
 
   lost = found.lost_actions(retired)
-  if not lost.is_empty() {
-    fail Failure.refused(
-      "{built.language}: these actions are gone, and aren't listed as retired: {lost.join(", ")}"
-    )
-  }
+  if not lost.is_empty() { fail lost_refusal(built.language, lost) }
 
   details = found.details()
   part = "{heading}, {found.summary()}\n{details}"
@@ -182,6 +191,22 @@ spec fn may_go(language: Text, previous: [u8], tree: Tree) -> Bool {
     }
 }
 
+// Refuses to drop a language, or any action that only its previous pack has, unless it's retired.
+fn check_retired(language: Text, previous: [u8], tree: Tree) {
+  claim if succeeds { may_go(language, previous, tree) }
+
+  survey = survey_previous(language, previous)
+  if not tree.retired_languages.has(language) {
+    fail Failure.refused(
+      "{language}: this language has a previous pack, but isn't in languages or retired_languages"
+    )
+  }
+
+  actions = Set.of(survey.routes.map(route => route.action))
+  lost = actions.difference(Set.of(tree.home.actions())).difference(tree.retired).keys()
+  if not lost.is_empty() { fail lost_refusal(language, lost) }
+}
+
 // Builds each language's pack, and returns them with the report.
 fn prepare(tree: Tree, folder: Path, previous: Map<Text, List<u8>>) -> (List<Approved>, Text) {
   claim if succeeds { is_full_set(result.0, tree) }
@@ -203,8 +228,9 @@ fn prepare(tree: Tree, folder: Path, previous: Map<Text, List<u8>>) -> (List<App
     packs.push(built)
   }
 
-  for language, _ in previous {
+  for language, old_bytes in previous {
     if not tree.languages.any(listed => listed[..] == language) {
+      check_retired(language, old_bytes, tree)
       report.add(dropped_line(language))
     }
   }

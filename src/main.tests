@@ -83,9 +83,13 @@ test "a wrong menu file is refused" with scenarios {
 test "each language's routes are compared with its own previous pack" with scenarios {
   with_example(() => {
     expect run_command("menu.json words --out old").exit_code == 0
-    write_file("menu.json", menu_file.replace(`"sw"`, `"de"`))
+    write_file(
+      "menu.json",
+      menu_file.replace(`"sw"]`, `"de"], "retired_languages": ["sw", "zu copy"]`),
+    )
+
     write_file("words/de.json", english)
-    write_file("old/zu copy.pack", "")
+    write_previous("zu copy", "9=pay_rent")
     write_file("words/fr.json", french.replace("Changer le code secret", "Code"))
     expect run_command("{write_new} --previous old").stdout == """
       en: 3 screens, 10 of 10 routes kept

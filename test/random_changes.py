@@ -213,6 +213,17 @@ def actions(choices):
     return set().union(*(actions(c["choices"]) if "menu" in c else {c["action"]} for c in choices))
 
 
+def expected_refusal(menu, previous):
+    kept = actions(menu["choices"]) | set(menu["retired"])
+    for language, screens in sorted(previous.items()):
+        if language not in menu["languages"] + menu["retired_languages"]:
+            lists = "languages or retired_languages"
+            return f"{language}: this language has a previous pack, but isn't in {lists}"
+        if names := ", ".join(dict.fromkeys(to for _, to in routes(screens) if to not in kept)):
+            return f"{language}: these actions are gone, and aren't listed as retired: {names}"
+    return None
+
+
 def try_case(rng, folder):
     """Returns all that the program printed."""
     old_tree = random_choices(rng, 0)
@@ -220,13 +231,16 @@ def try_case(rng, folder):
     retired = rng.sample(ACTIONS, rng.choice([0, 3, 6]))
     menu = {"screen_bytes": 60, "languages": list(LABELS), "retired": retired, "choices": tree}
     (folder / "old").mkdir(parents=True)
-    (folder / "menu.json").write_text(json.dumps(menu))
     for language, label in LABELS.items():
         texts = dict.fromkeys(["home", "m", *ACTIONS], label)
         words = {"more": "More", "back": "Back", "titles": texts, "labels": texts}
         (folder / f"{language}.json").write_text(json.dumps(words))
 
     previous = {name: split_by_hand(rng, old_tree) for name in rng.sample([*LABELS, "cc"], 2)}
+    if "cc" in previous and rng.random() < 0.4:  # It may have actions that no other pack has.
+        previous["cc"] = split_by_hand(rng, random_choices(rng, 0))
+    menu["retired_languages"] = ["dd", "cc"] if rng.random() < 0.85 else ["dd"]
+    (folder / "menu.json").write_text(json.dumps(menu))
     for language, screens in previous.items():
         add_ways_back(rng, screens)
         (folder / f"old/{language}.pack").write_bytes(old_pack(language, screens))
@@ -236,10 +250,7 @@ def try_case(rng, folder):
     for language, screens in previous.items():
         assert (folder / f"old/{language}.pack").read_bytes() == old_pack(language, screens)
 
-    if lost := actions(old_tree) - actions(tree) - set(retired):
-        language = min(previous)
-        names = ", ".join(dict.fromkeys(to for _, to in routes(previous[language]) if to in lost))
-        message = f"{language}: these actions are gone, and aren't listed as retired: {names}"
+    if message := expected_refusal(menu, previous):
         assert run.stderr == f"menupacks: refused: {message}\n", run
         assert (run.returncode, run.stdout) == (1, "") and not (folder / "new").exists(), run
         return run.stderr
@@ -261,8 +272,9 @@ def try_case(rng, folder):
 
 PHRASES = ["WRONG ACTION", "wrong key", "last key", "at a menu", "is gone", "new:", "refused"]
 PHRASES += ["another menu", "back to 1", "screen, and now reaches", "screen, and now has a wrong"]
+PHRASES += ["cc: dropped", "cc: this language", "cc: these actions"]
 seen = collections.Counter()
-for seed in [*range(200), 432]:  # With 432, old keys still work by way of Back.
+for seed in [*range(250), 432]:  # With 432, old keys still work by way of Back.
     try:
         printed = try_case(random.Random(seed), Path(f"case{seed}"))
     except AssertionError as failure:
