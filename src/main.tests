@@ -268,6 +268,25 @@ test "a retired language's pack is read like any other" with scenarios {
   })
 }
 
+test "an English pack that's copied to fr.pack stops the run" with scenarios {
+  with_example(() => {
+    write_previous("en", "1=balance")
+    write_file("old/fr.pack", packed("1=balance", "en").encode())
+    languages = each(
+      `"languages": ["en", "fr"],`,
+      `"languages": ["en"], "retired_languages": ["fr"],`,
+      `"languages": ["en"],`,
+    )
+
+    write_menu(languages + balance_menu)
+    expect_failure(
+      "{write_new} --previous old",
+      2,
+      `the previous fr.pack isn't named for the language inside it, which is "en"`,
+    )
+  })
+}
+
 test "previous packs that can't be compared stop the run" with scenarios {
   with_example(() => {
     expect_failure("{write_new} --previous old", 2, `"old": no such file or folder`)
