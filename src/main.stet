@@ -97,13 +97,14 @@ fn lost_refusal(language: Str, lost: [Text]) -> Failure {
   :refused("{language}: these actions are gone, and aren't listed as retired: {lost.join(", ")}")
 }
 
-// Whether the pack was compared with this previous one, lost no action that isn't retired, and has
-// all of its changes in the report.
+// Whether the pack was compared with this previous one, which is in the same language, lost no
+// action that isn't retired, and has all of its changes in the report.
 spec fn is_reviewed(built: Pack, previous: [u8], retired: Set<Text>, report: [u8]) -> Bool {
   any Walker.survey(old_bytes) returned survey {
     old_bytes == previous and any comparison.compare(before, next) returned found {
       before == survey
         and next == built
+        and before.language == built.language
         and found.keeps_actions(retired)
         and report.contains(found.details())
     }
@@ -185,7 +186,7 @@ spec fn keeps_languages(tree: Tree, previous: Map<Text, List<u8>>) -> Bool {
 spec fn may_go(language: Text, previous: [u8], tree: Tree) -> Bool {
   tree.retired_languages.has(language)
     and any Walker.survey(old_bytes) returned survey {
-      old_bytes == previous and every route in survey.routes {
+      old_bytes == previous and survey.language == language and every route in survey.routes {
         tree.home.offers(route.action) or tree.retired.has(route.action)
       }
     }

@@ -33,7 +33,7 @@ def routes(pack):
 
 def survey(pack):
     walker = load(pack)
-    return Survey(list_routes(walker), list_ways_back(walker))
+    return Survey(walker.pack.language, list_routes(walker), list_ways_back(walker))
 
 
 def ending(place):

@@ -7,7 +7,7 @@ pub data Route { keys: List<Text>, action: Text }
 pub data WayBack { screen: List<Text>, key: Text, depth: Size } where depth <= screen.size
 
 // What customers may know of a pack. Each list is in the order of its screens and their choices.
-pub data Survey { routes: List<Route>, ways_back: List<WayBack> }
+pub data Survey { language: Text, routes: List<Route>, ways_back: List<WayBack> }
 
 // An action ends the menu, so keys reach it even if some are left over.
 pub type Ending = action(Text) | screen | wrong_key
@@ -18,7 +18,7 @@ pub port Walker {
   // Every way to an action that visits no screen twice.
   routes(pack: [u8]) readonly -> List<Route> fails BadPack
 
-  // Those routes, and the ways back that they leave out.
+  // The language inside the pack, its routes, and the ways back that they leave out.
   survey(pack: [u8]) readonly -> Survey fails BadPack
 
   // Where each sequence of keys leads.
