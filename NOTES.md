@@ -5,7 +5,6 @@
 - **Which bytes count?** Here it's the UTF-8 of all that the phone shows, with one limit for all screens. A gateway that counts GSM-7 or UCS-2 would need another measure.
 - **"Every action stays reachable": since when?** Both readings are kept. Each action of the menu tree is in each pack, and an action of a language's previous pack may only go if the menu file retires it by name.
 - **Should a changed route that isn't pinned refuse the packs?** Here it's only reported, even if its keys now reach another action.
-- **Which language is a previous pack in?** Here its file's name decides, and the language inside it is ignored. So an English pack that was copied to fr.pack is compared as French, with no warning. If the gateway goes by the language inside, a mismatch should stop the run.
 - **Should a screen with no action on or below it be missed?** Nothing is said of the ways back from a screen that's gone, since its routes are reported instead. But an older "5 Help" screen with only Back has no routes. If 5 now starts an action, so does `5*0*1`, and at most a `new:` line says so.
 - **Who keeps a screen from showing a false choice?** A title may have a line break, and a value is limited only in bytes. So a title or a customer's name with `2 Balance` on a line of its own looks like a choice, and the walker shows it. A label that's only a value is blank if that value is empty. Titles could be held to one line, but only the gateway can check values.
 - **Should other characters that a phone may mangle be refused?** U+0080 to U+009F, which usually come from a wrong encoding, and marks that override the direction of text are accepted beside real words.
@@ -37,5 +36,6 @@
 - A screen of the previous pack is gone if its keys no longer lead to a screen. Which menu that screen now shows doesn't matter.
 - Changed ways back come after a language's changed routes and before its `new:` lines, in the previous pack's order of screens and choices.
 - A retired language may be any text, and is ignored if it has no previous pack. If it has one, that pack has to be readable.
+- A previous pack that's damaged or misnamed gives exit code 2, even if its language is in neither of the menu file's lists.
 - The report is printed before the packs are saved, and if it can't be, none are. The save can still fail after that, so go by the exit code.
 - A run stops at the first problem that it finds.

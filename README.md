@@ -27,7 +27,7 @@ It also lists each way back that has changed. That's a key which led to its own 
 
 A language that has a previous pack has to be in `languages` or `retired_languages`, or the packs are refused. A retired one gets only the line `sw: dropped, with all of its routes`, and each of its actions has to be in the menu tree or in `retired`. To rename a language, retire the old name and list the new one. **A renamed language's routes and ways back aren't compared,** so pin the routes that matter.
 
-The folder after `--out` has to be new. Leave out `--previous` if there are no packs yet. The exit code is 1 if the packs are refused, 2 if the command line is wrong or an input can't be read, and 3 if the report or the packs can't be written.
+The folder after `--out` has to be new. Leave out `--previous` if there are no packs yet. Each previous pack has to be named for exactly the language inside it, as `fr.pack` is for `fr`. The exit code is 1 if the packs are refused, 2 if the command line is wrong or an input can't be read or is misnamed, and 3 if the report or the packs can't be written.
 
 The walker plays a pack as a phone would:
 
@@ -57,7 +57,7 @@ Each language has a file such as [example/translations/en.json](example/translat
 - Given the sizes of a menu's lines and the screens that its pins need, the split that's chosen fits and keeps those pins. No split is found only if none exists. Working out those sizes and screens is only tested.
 - No allowed values make a text longer than the size that's counted for it.
 - No label's own words have a line break, of any kind that Unicode has. That doesn't cover the values that are inserted on the phone.
-- With `--previous`, each language whose previous pack was read is compared with it before anything is saved, or is in `retired_languages` and is named in the report as dropped. That the right file is read for each language is only tested.
+- With `--previous`, each language whose previous pack was read is compared with it before anything is saved, or is in `retired_languages` and is named in the report as dropped. Either way, the walker found that same language inside the pack. That the bytes come from the previous folder's file of that name is only tested.
 - No pack is written until the whole report has been printed, however the run ends.
 - The report has a line for each previous route whose keys no longer reach its action with the last of them, and no other route counts as changed. The line is marked `WRONG ACTION` if, and only if, those keys now start another action. That it's under its own language's heading is only tested.
 - The report has a line for each previous way back that has changed and whose screen isn't gone, and no other counts as changed. The line is marked `WRONG ACTION` if, and only if, that key now starts an action.

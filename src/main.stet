@@ -88,9 +88,18 @@ fn read_packs(folder: Path) -> Map<Text, List<u8>> {
 }
 
 fn survey_previous(language: Str, previous: [u8]) -> Survey {
-  Walker.survey(previous) catch e {
-    fail Failure.unreadable("the previous {language}.pack can't be read: {e.reason}")
+  file = "the previous {language}.pack"
+  survey = Walker.survey(previous) catch e {
+    fail Failure.unreadable("{file} can't be read: {e.reason}")
   }
+
+  if survey.language != language {
+    fail Failure.unreadable(
+      "{file} isn't named for the language inside it, which is \"{survey.language}\""
+    )
+  }
+
+  survey
 }
 
 fn lost_refusal(language: Str, lost: [Text]) -> Failure {

@@ -287,6 +287,18 @@ test "an English pack that's copied to fr.pack stops the run" with scenarios {
   })
 }
 
+test "the language inside a previous pack has to be exactly its file's name" with scenarios {
+  with_example(() => {
+    inside = each("EN", "en-KE", "en ", "en.pack", "")
+    write_file("old/en.pack", packed("1=balance", inside).encode())
+    expect_failure(
+      "{write_new} --previous old",
+      2,
+      "the previous en.pack isn't named for the language inside it, which is \"{inside}\"",
+    )
+  })
+}
+
 test "previous packs that can't be compared stop the run" with scenarios {
   with_example(() => {
     expect_failure("{write_new} --previous old", 2, `"old": no such file or folder`)
