@@ -56,6 +56,10 @@ test "only a title may have a line break, and nothing may have another control c
   expect refusal("Hello ", `Hello\r`) == "the title of home has a control character"
 }
 
+test "an apostrophe from a wrong encoding is refused" {
+  expect refusal("Water", `Payer l\u0092eau`) == "the label of pay_water has a control character"
+}
+
 test "Unicode's other line breaks are refused in a label too" {
   line_break = each("\u{85}", "\u{2028}", "\u{2029}", `\u2028`)
   expect refusal("Hello ", "Hello{line_break}") == "accepted"
