@@ -60,6 +60,32 @@ test "an apostrophe from a wrong encoding is refused" {
   expect refusal("Water", `Payer l\u0092eau`) == "the label of pay_water has a control character"
 }
 
+test "no title or label may have any of Unicode's control characters, but for a title's line break" {
+  (place, subject) = each(
+    (`"Hello {name}"`, "the title of home"),
+    (`"Water"`, "the label of pay_water"),
+    (`"More"`, "the label of More"),
+    (`"Back"`, "the label of Back"),
+  )
+
+  // Unicode has no control characters above these.
+  for code in 0..=0xff {
+    c = Char(u8(code))
+    if c is '{' | '}' { continue }
+    expected = if c is '\n' | '\u{85}' {
+      if subject.starts_with("the title") { "accepted" } else { "{subject} has a line break" }
+    } else if code is 0..=0x1f | 0x7f..=0x9f {
+      "{subject} has a control character"
+    } else {
+      "accepted"
+    }
+
+    for text in ["{c}a", "é{c}é", "\{name}{c}"] {
+      expect refusal(place, json.quote(text)) == expected
+    }
+  }
+}
+
 test "Unicode's other line breaks are refused in a label too" {
   line_break = each("\u{85}", "\u{2028}", "\u{2029}", `\u2028`)
   expect refusal("Hello ", "Hello{line_break}") == "accepted"
@@ -70,6 +96,10 @@ test "Unicode's other line breaks are refused in a label too" {
 
 test "a character that only shares bytes with a line break is accepted" {
   expect refusal("Water", each("Å", "م", "…", "\u{2027}", "a\u{202f}b")) == "accepted"
+}
+
+test "a character that only shares bytes with a control character is accepted" {
+  expect refusal(each("Hello", "Water"), each("l’eau", "À", "œ", "€", "ሰ")) == "accepted"
 }
 
 test "an inserted value has to be declared" {
