@@ -7,7 +7,6 @@
 - **Should a changed route that isn't pinned refuse the packs?** Here it's only reported, even if its keys now reach another action.
 - **Should a screen with no action on or below it be missed?** Nothing is said of the ways back from a screen that's gone, since its routes are reported instead. But an older "5 Help" screen with only Back has no routes. If 5 now starts an action, so does `5*0*1`, and at most a `new:` line says so.
 - **Who keeps a screen from showing a false choice?** A title may have a line break, and a value is limited only in bytes. So a title or a customer's name with `2 Balance` on a line of its own looks like a choice, and the walker shows it. A label that's only a value is blank if that value is empty. Titles could be held to one line, but only the gateway can check values.
-- **Should other characters that a phone may mangle be refused?** U+0080 to U+009F, which usually come from a wrong encoding, and marks that override the direction of text are accepted beside real words.
 - **Does the gateway read a key as text or as a number?** Here it's text, so `01` and `1` are different keys, and `00` isn't Back. An older pack's keys that aren't digits, such as `#`, can't be kept, and are reported as changed.
 - **No older pack or Python code was given,** so the format and the keys for More (98) and Back (0) were chosen here.
 
@@ -31,7 +30,7 @@
 - An action's name may be any text. A language's or a menu's is ASCII letters, digits, _ and -.
 - An action may be in several places in the tree. Menus and actions with the same name share their words.
 - Every title and label has to be translated and not blank. Spaces, direction marks and other characters that don't show count as blank. Unused translations are ignored.
-- Only a title may have a line break, which is LF, U+0085, U+2028 or U+2029. No text may have another ASCII control character, or a brace that isn't part of a value.
+- Only a title may have a line break, which is LF, U+0085, U+2028 or U+2029. No text may have another control character, whether it's ASCII or from U+0080 to U+009F, or a brace that isn't part of a value.
 - A previous route is kept if its keys reach the same action with the last of them, even if one of them now means Back.
 - A screen of the previous pack is gone if its keys no longer lead to a screen. Which menu that screen now shows doesn't matter.
 - Changed ways back come after a language's changed routes and before its `new:` lines, in the previous pack's order of screens and choices.

@@ -75,7 +75,7 @@ fn is_visible(c: Char) -> Bool {
 fn read_text(given: Str?, subject: Str, tree: Tree) -> Template {
   text = given else fail BadTranslation { reason: "{subject} is missing" }
   if not text.chars.any(is_visible) { fail BadTranslation { reason: "{subject} is blank" } }
-  if text.bytes.any(c => (c < ' ' and c != '\n') or c == 0x7f) {
+  if text.chars.any(c => unicode.category(c) is :control and c is not '\n' | '\u{85}') {
     fail BadTranslation { reason: "{subject} has a control character" }
   }
 
