@@ -1,14 +1,7 @@
 # Notes
 
 ## Open questions about the spec
-- **What is the parent of a menu's second screen?** Here it's the screen whose More led to it, so Back always undoes the last key. The other reading would send Back to the menu above, and leave no way to turn back a page.
-- **Which bytes count?** Here it's the UTF-8 of all that the phone shows, with one limit for all screens. A gateway that counts GSM-7 or UCS-2 would need another measure.
-- **"Every action stays reachable": since when?** Both readings are kept. Each action of the menu tree is in each pack, and an action of a language's previous pack may only go if the menu file retires it by name.
-- **Should a changed route that isn't pinned refuse the packs?** Here it's only reported, even if its keys now reach another action.
-- **Should a screen with no action on or below it be missed?** Nothing is said of the ways back from a screen that's gone, since its routes are reported instead. But an older "5 Help" screen with only Back has no routes. If 5 now starts an action, so does `5*0*1`, and at most a `new:` line says so.
-- **Who keeps a screen from showing a false choice?** A title may have a line break, and a value is limited only in bytes. So a title or a customer's name with `2 Balance` on a line of its own looks like a choice, and the walker shows it. A label that's only a value is blank if that value is empty. Titles could be held to one line, but only the gateway can check values.
-- **Does the gateway read a key as text or as a number?** Here it's text, so `01` and `1` are different keys, and `00` isn't Back. An older pack's keys that aren't digits, such as `#`, can't be kept, and are reported as changed.
-- **No older pack or Python code was given,** so the format and the keys for More (98) and Back (0) were chosen here.
+- **Should a screen that's gone be reported if it had no action on or below it?** Nothing is said of the ways back from a screen that's gone, and usually its routes are reported instead. But an older "5 Help" screen with only Back has no routes. If 5 now starts an action, so does `5*0*1`, and at most a `new:` line says so.
 
 ## Rules that must always hold
 1. No screen is cut off on my phone, however long my name or my balance is allowed to be.
@@ -22,7 +15,8 @@
 
 ## Other rules
 - A choice has the same key on whichever screen it lands, and that key works only on the screen that shows it. So a split can add or remove a More, but never makes a key mean another choice.
-- A key is any digits but 0 and 98. The first screen has no Back.
+- A key is any digits but 0 and 98. It's text, so `01` and `1` are different keys, and `00` isn't Back. An older pack's keys that aren't digits, such as `#`, can't be kept, and are reported as changed.
+- Back on a later page of a menu goes to the page before. The first screen has no Back.
 - A menu is split only between choices, in their order, and each of its screens repeats the title. A title or a label is never shortened or split.
 - Early screens are as full as the pins allow. The previous packs don't affect the split, so pin a route to keep it.
 - A pin with More in it splits that menu in every language, even one where it would fit.

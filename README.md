@@ -50,6 +50,8 @@ The menu file is JSON, like [example/menu.json](example/menu.json).
 
 Each language has a file such as [example/translations/en.json](example/translations/en.json), with its words for `more` and `back`, `titles` for `home` and each other menu, and `labels` for each menu and action. legacy/pack_format.py describes the packs.
 
+**The gateway has to check the values that it inserts.** This command only allows for their size in bytes. A customer's name with `2 Balance` on a line of its own would look like a choice, and a label that's only a value is blank if that value is empty. A title may have line breaks, so it can imitate a choice too, and any text may have direction marks. Neither is refused.
+
 ## How sure it is
 **Proved**
 - The tree that packs are checked against has the menu file's limits, languages, choices, pins, and retired actions and languages, all of them and no others. The proof starts from the decoded JSON.
@@ -60,7 +62,7 @@ Each language has a file such as [example/translations/en.json](example/translat
 - With `--previous`, each language whose previous pack was read is compared with it before anything is saved, or is in `retired_languages` and is named in the report as dropped. Either way, the walker found that same language inside the pack. That the bytes come from the previous folder's file of that name is only tested.
 - No pack is written until the whole report has been printed, however the run ends.
 - The report has a line for each previous route whose keys no longer reach its action with the last of them, and no other route counts as changed. The line is marked `WRONG ACTION` if, and only if, those keys now start another action. That it's under its own language's heading is only tested.
-- The report has a line for each previous way back that has changed and whose screen isn't gone, and no other counts as changed. The line is marked `WRONG ACTION` if, and only if, that key now starts an action.
+- The report has a line for each previous way back that has changed and whose screen isn't gone, and no other counts as changed. The line is marked `WRONG ACTION` if, and only if, that key now starts an action. Its heading, and the destination that it names, are only tested.
 - No pack is saved that can't reach an action of its previous pack, unless that action is retired. Nor are any saved if a retired language had an action that's neither in the menu tree nor retired.
 
 Those last three start from the walker's lists of the previous pack's routes and ways back, and those lists are only tested. What the walker says of the new pack's routes is checked against the pack on every comparison, and a disagreement stops the program.
