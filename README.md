@@ -82,4 +82,4 @@ Those rules are about the pack before it's encoded, so the old walker also plays
 - That the written packs show the right words, and that the whole command refuses only what's impossible. test/random_menus.py compares it with a search of every split.
 - That the walker lists every route and way back, that an action is called gone only if it is, and the rest of the report's wording and order. test/random_changes.py predicts the whole report or the refusal, for random changes to packs of the older writer. It also presses every sequence of keys on both packs, and checks that none changes its action without a warning, unless it opens a screen that's gone.
 - That a kill, a power cut, a failing disk or a second run leaves all of the packs or none, and that the previous packs stay as they were.
-- Size: 24,000 actions in two languages, in menus of up to 40 choices, take about 3 seconds. test/large.py also changes one of those actions, and every Back, and checks the report. A single menu's cost grows with the square of its length: measured by hand, 5,000 choices took 1 second and 250 MB, and 24,000 took 16 seconds and 6 GB.
+- Size: 24,000 actions in two languages, in menus of up to 40 choices, take about 3 seconds. test/large.py also changes one of those actions, and every Back, and checks the report. A single menu's cost grows with the square of its length: measured by hand, 5,000 choices took 1 second and 250 MB, and 24,000 took 16 seconds and 6 GB. In two languages and with `--previous`, those took 3 seconds and 600 MB, and 75 seconds and 13 GB.
