@@ -144,10 +144,7 @@ fn review(built: Pack, previous: [u8]?, retired: Set<Text>) -> Text {
   lost = found.lost_actions(retired)
   if not lost.is_empty() { fail lost_refusal(built.language, lost) }
 
-  details = found.details()
-  part = "{heading}, {found.summary()}\n{details}"
-  prove part.contains(details)
-  part
+  "{heading}, {found.summary()}\n{found.details()}"
 }
 
 // The folder appears whole or not at all, and never takes the place of another. The report is
