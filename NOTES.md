@@ -1,7 +1,7 @@
 # Notes
 
 ## Open questions about the spec
-- **Should a screen that's gone be reported if it had no action on or below it?** Nothing is said of the ways back from a screen that's gone, and usually its routes are reported instead. But an older "5 Help" screen with only Back has no routes. If 5 now starts an action, so does `5*0*1`, and at most a `new:` line says so.
+- **Should it need consent when a menu's key now starts the menu's only action?** If 1 opened a screen with only "1 Send money", and now starts `send_money` itself, the route `1*1` is marked `changed`, and that refuses nothing. Yet a customer who looked in and went back, with `1*0*2`, now starts `send_money`. The screen had an action, so it doesn't get a help screen's line.
 
 ## Rules that must always hold
 1. No screen is cut off on my phone, however long my name or my balance is allowed to be.
@@ -12,13 +12,17 @@
 6. The bank is told of every route that no longer does what it did in the previous pack.
 7. The bank is told of every key that used to go back and now does something else, unless its screen is gone.
 8. No language, and none of its actions, goes unless the bank retires it by name.
+9. No other layout that fits, and obeys the bank's pins and `resplit`, keeps more of the previous routes that don't press 0.
+10. No packs are written in which a previous route starts another action, unless the bank has accepted that by name. The same goes for a way back whose screen isn't gone, and for the keys of a help screen, which is one with no action on or below it.
 
 ## Other rules
 - A choice has the same key on whichever screen it lands, and that key works only on the screen that shows it. So a split can add or remove a More, but never makes a key mean another choice.
 - A key is any digits but 0 and 98. It's text, so `01` and `1` are different keys, and `00` isn't Back. An older pack's keys that aren't digits, such as `#`, can't be kept, and are reported as changed.
 - Back on a later page of a menu goes to the page before. The first screen has no Back.
 - A menu is split only between choices, in their order, and each of its screens repeats the title. A title or a label is never shortened or split.
-- Early screens are as full as the pins allow. The previous packs don't affect the split, so pin a route to keep it.
+- Of the layouts that keep the most routes, the one with the fullest early screens is taken, and a menu is settled before those below it. With no previous pack, or in a menu that `resplit` names, early screens are as full as the pins allow.
+- Only routes steer the split. Ways back, help screens and `reassigned` don't, and a route that's lost costs the same whether or not it now starts another action.
+- `resplit` may name a menu twice, and is checked even if there are no previous packs. So is `reassigned`.
 - A pin with More in it splits that menu in every language, even one where it would fit.
 - A pin can't press Back, and has to reach its action with its last key.
 - An action's name may be any text. A language's or a menu's is ASCII letters, digits, _ and -.
@@ -27,7 +31,9 @@
 - Only a title may have a line break, which is LF, U+0085, U+2028 or U+2029. No text may have another control character, whether it's ASCII or from U+0080 to U+009F, or a brace that isn't part of a value.
 - A previous route is kept if its keys reach the same action with the last of them, even if one of them now means Back.
 - A screen of the previous pack is gone if its keys no longer lead to a screen. Which menu that screen now shows doesn't matter.
-- Changed ways back come after a language's changed routes and before its `new:` lines, in the previous pack's order of screens and choices.
+- A language's report has its changed routes, its changed ways back, its help screens and then its `new:` lines. The first three are each in the previous pack's order of screens and choices.
+- An entry of `reassigned` needn't itself reach its action: `"2": "pay_rent"` accepts a line for `2*9` if `2*9` now starts `pay_rent`.
+- A wrong action is refused after every other refusal, but before the `--out` folder is looked at. If its report can't be printed, the exit code is 3.
 - A retired language may be any text, and is ignored if it has no previous pack. If it has one, that pack has to be readable.
 - A previous pack that's damaged or misnamed gives exit code 2, even if its language is in neither of the menu file's lists.
 - The report is printed before the packs are saved, and if it can't be, none are. The save can still fail after that, so go by the exit code.
