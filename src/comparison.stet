@@ -1,4 +1,4 @@
-// Uses the old walker to find what a new pack does with the previous pack's routes and ways back.
+// Uses the old walker to find what a new pack does with the keys of the previous one.
 import printf
 import ./pack { Jump, Pack }
 import ./walker { Ending, Route, Survey, Walker, WayBack }
@@ -9,6 +9,9 @@ pub data Change { route: Route, ending: Ending, new_keys: List<Text>? }
 // A way back of the previous pack that no longer goes where it did, and where it leads now.
 pub data Detour { way: WayBack, ending: Ending }
 
+// The keys to a help screen of the previous pack, and the action that they now start.
+pub data Takeover { keys: List<Text>, action: Text }
+
 // What the pack `next` does with all that the walker found in the previous one.
 pub type Comparison {
   pub readonly previous: ProofOnly<Survey>,
@@ -16,6 +19,7 @@ pub type Comparison {
   previous_count: Size,
   pub readonly changes: List<Change>,
   pub readonly detours: List<Detour>,
+  pub readonly takeovers: List<Takeover>,
   added: List<Route>,  // The routes to actions that the previous pack didn't have.
 }
   claim @previous_count == @previous.routes.size
@@ -57,6 +61,19 @@ pub type Comparison {
       some(:screen(_)) => detour.ending is :screen
       none => detour.ending is :wrong_key
     }
+  }
+
+  // The takeovers are exactly the previous help screens whose keys now start an action.
+  claim every keys in @previous.help_screens {
+    every action: Text {
+      if @next.starts(keys, action) {
+        any takeover in @takeovers { takeover.keys == keys and takeover.action == action }
+      }
+    }
+  }
+
+  claim every takeover in @takeovers {
+    @previous.help_screens.has(takeover.keys) and @next.starts(takeover.keys, takeover.action)
   }
 
 // Whether the keys to the way's screen still lead to a screen, and from there its key doesn't lead
@@ -101,6 +118,7 @@ pub fn compare(before: Survey, next: Pack) -> Comparison {
     previous_count: before.routes.size,
     changes,
     detours: before.ways_back.filter_map(way => detour_of(way, next)),
+    takeovers: before.help_screens.filter_map(keys => takeover_of(keys, next)),
     added: after.filter(route => not known.has(route.action)),
   }
 }
@@ -110,6 +128,11 @@ fn detour_of(way: WayBack, next: Pack) -> Detour? {
   place = next.press(from, way.key)
   if place == next.follow(way.screen[..way.depth]) { return none }
   Detour { way, ending: ending_of(place) }
+}
+
+fn takeover_of(keys: [Text], next: Pack) -> Takeover? {
+  :action(action) = next.walk(keys) else return none
+  Takeover { keys, action }
 }
 
 fn ending_of(place: Jump?) -> Ending {
@@ -161,10 +184,11 @@ pub fn Comparison.summary(self) -> Text {
   "{@previous_count - @changes.size} of {@previous_count} routes kept"
 }
 
-// An indented line for each change, then for each detour, and then for each new action.
+// An indented line for each change, each detour, each takeover and each new action, in that order.
 pub fn Comparison.details(self) -> Text {
   claim every change in @changes { result.contains(change.line()) }
   claim every detour in @detours { result.contains(detour.line()) }
+  claim every takeover in @takeovers { result.contains(takeover.line()) }
 
   var lines = ""
   for change in @changes { lines.add(change.line()) }
@@ -174,6 +198,7 @@ pub fn Comparison.details(self) -> Text {
     lines.add(detour.line())
   }
 
+  for takeover in @takeovers { lines.add(takeover.line()) }
   for route in @added {
     lines.add("  new: {dialed(route.keys)} reaches {printable(route.action)}\n")
   }
@@ -216,6 +241,15 @@ pub fn Detour.line(self) -> Text {
 
   destination = if @way.depth == 0 { "the first screen" } else { dialed(@way.screen[..@way.depth]) }
   "  {kind}: {dialed(@way.screen + [@way.key])} went back to {destination}, and now {now}\n"
+}
+
+pub fn Takeover.line(self) -> Text {
+  claim result.starts_with("  WRONG ACTION: ")
+
+  // The line says which screen it's about.
+  claim result.contains(": {dialed(@keys)} opened a screen, ")
+
+  "  WRONG ACTION: {dialed(@keys)} opened a screen, and now reaches {printable(@action)}\n"
 }
 
 fn dialed(keys: [Text]) -> Text { printable(keys.join("*")) }

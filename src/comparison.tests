@@ -33,7 +33,7 @@ test "each other way that a route can change is described" {
     == "  changed: 1 reached a, and now has a wrong key; a is gone\n  new: 2 reaches b\n"
 }
 
-// The older writer let 0 mean More. test/random_changes.py finds this with seed 432.
+// The older writer let 0 mean More. test/random_changes.py finds this too.
 test "keys that still reach their action by way of Back are kept" {
   found = compared("1>1 2=a, 0>2, 2=a", "1>1 2=a, 3=a 0>0")
   expect found.summary() == "2 of 2 routes kept" and found.details() == ""
@@ -59,6 +59,27 @@ test "ways back are listed in the order of the previous screens, and don't count
     == "  changed: 2*9 went back to the first screen, and now has a wrong key\n"
       + "  changed: 2*8 went back to 2, and now has a wrong key\n"
       + "  changed: 1*0 went back to the first screen, and now has a wrong key\n"
+}
+
+test "a help screen is reported if its keys now start an action, at the last key or before" {
+  found = compared("1=a 5>2 6>3 7>4, 0>2, 1>1 0>0, 0>0, 0>0", "1=a 5=a 6>1, 1=a 0>0")
+  expect found.summary() == "1 of 1 routes kept"
+  expect found.details()
+    == "  WRONG ACTION: 5*1 opened a screen, and now reaches a\n"
+      + "  WRONG ACTION: 5 opened a screen, and now reaches a\n"
+}
+
+test "a screen with an action below it isn't a help screen, but one that leads back to one is" {
+  expect surveyed(packed("1>1, 1>2 2>3, 1=a, 0>1 9>0 8>3")).help_screens == [["1", "2"]]
+  expect surveyed(packed("1>1, 0>0")).help_screens == [[], ["1"]]
+}
+
+test "help screens come between the ways back and the new actions" {
+  expect details("1=a 5>1 9>0, 0>0", "2=a 5=b")
+    == "  changed: 1 reached a, and now has a wrong key; a is at 2\n"
+      + "  changed: 9 went back to the first screen, and now has a wrong key\n"
+      + "  WRONG ACTION: 5 opened a screen, and now reaches b\n"
+      + "  new: 5 reaches b\n"
 }
 
 test "a lost shortcut is reported, though its action is still where it was" {
@@ -104,6 +125,14 @@ test "a way back's keys and its new action can't forge a line of the report" {
   next.screens[1].choices[1].jump = :action("b\n")
   expect compare(surveyed(previous), next).details().lines()[0]
     == "  WRONG ACTION: 1\u{fffd}*9 went back to 1\u{fffd}, and now reaches b\u{fffd}"
+}
+
+test "a help screen's keys and its new action can't forge a line of the report" {
+  var previous = packed("5>1, 1>2, 0>1"), next = packed("5=a")
+  previous.screens[1].choices[0].key = "1\n"
+  next.screens[0].choices[0].jump = :action("b\n")
+  expect compare(surveyed(previous), next).details().lines()[1]
+    == "  WRONG ACTION: 5*1\u{fffd} opened a screen, and now reaches b\u{fffd}"
 }
 
 test "a new action's name can't forge a line of the report" {

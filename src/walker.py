@@ -27,13 +27,25 @@ def list_ways_back(walker):
     ]
 
 
+def list_help_screens(walker):
+    paths = pack_format.paths(walker.pack)
+    with_actions = set()
+    for index in sorted(paths, key=lambda index: len(paths[index]), reverse=True):
+        # The deepest screens come first, so a jump back up never leads to one that's been added.
+        if any(isinstance(to, str) or to in with_actions for to in walker.jumps[index].values()):
+            with_actions.add(index)
+    return [keys for index, keys in sorted(paths.items()) if index not in with_actions]
+
+
 def routes(pack):
     return list_routes(load(pack))
 
 
 def survey(pack):
     walker = load(pack)
-    return Survey(walker.pack.language, list_routes(walker), list_ways_back(walker))
+    return Survey(
+        walker.pack.language, list_routes(walker), list_ways_back(walker), list_help_screens(walker)
+    )
 
 
 def ending(place):

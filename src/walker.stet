@@ -7,7 +7,12 @@ pub data Route { keys: List<Text>, action: Text }
 pub data WayBack { screen: List<Text>, key: Text, depth: Size } where depth <= screen.size
 
 // What customers may know of a pack. Each list is in the order of its screens and their choices.
-pub data Survey { language: Text, routes: List<Route>, ways_back: List<WayBack> }
+pub data Survey {
+  language: Text,
+  routes: List<Route>,
+  ways_back: List<WayBack>,
+  help_screens: List<List<Text>>,  // The keys to each screen with no action on or below it.
+}
 
 // An action ends the menu, so keys reach it even if some are left over.
 pub type Ending = action(Text) | screen | wrong_key
@@ -18,7 +23,7 @@ pub port Walker {
   // Every way to an action that visits no screen twice.
   routes(pack: [u8]) readonly -> List<Route> fails BadPack
 
-  // The language inside the pack, its routes, and the ways back that they leave out.
+  // The language inside the pack, its routes, and the ways back and screens that they leave out.
   survey(pack: [u8]) readonly -> Survey fails BadPack
 
   // Where each sequence of keys leads.

@@ -93,6 +93,15 @@ def trails(screens, visited=(0,), keys=()):
             yield from trails(screens, (*visited, to), (*keys, key))
 
 
+def add_help_screens(rng, screens):
+    """Adds screens with no actions, some of them below others."""
+    for _ in range(rng.choice([0, 1, 4])):
+        parent = rng.choice([0, len(screens) - 1, rng.randrange(len(screens))])
+        if free := [key for key in KEYS if key not in screens[parent]]:
+            screens[parent][rng.choice(free)] = len(screens)
+            screens.append({"0": parent})
+
+
 def add_ways_back(rng, screens):
     """Adds choices such as "9 Main menu", with keys that a new pack may use for something else."""
     for visited, _ in list(trails(screens)):
@@ -166,11 +175,21 @@ def changed_ways_back(old, new):
             yield f"{kind}: {'*'.join([*keys, key])} went back to {destination}, and now {now}"
 
 
+def taken_help_screens(old, new):
+    before = routes(old)
+    for _, keys in sorted(trails(old), key=lambda trail: trail[0][-1]):
+        if not any(tuple(route[: len(keys)]) == keys for route, _ in before):
+            kind, now = change(new, keys, "no action")
+            if kind == "WRONG ACTION":
+                yield f"{kind}: {'*'.join(keys)} opened a screen, and now {now}"
+
+
 def check_no_surprises(old, new, report):
     """Presses every sequence of keys on both packs at once, however often it goes back.
 
     It has to start the same action on both, unless the report warns of one of its keys, or it
-    opens a screen that's gone.
+    opens a screen that's gone. If such a screen's keys now start an action, the report has to warn
+    of them, or of keys that begin with them.
     """
     warned = set(re.findall(r"^  (?:changed|WRONG ACTION): (\S+) ", report, re.MULTILINE))
     keys_to = {visited[-1]: keys for visited, keys in trails(old)}
@@ -185,6 +204,8 @@ def check_no_surprises(old, new, report):
             if to in ACTIONS or not isinstance(place, int):
                 dialed = "*".join([*pressed, key])
                 assert place == to or keys == keys_to.get(to), f"{dialed} changed, with no warning"
+                if place != to and place in ACTIONS:
+                    assert any(f"{line}*".startswith("*".join([*keys, ""])) for line in warned), dialed
             elif (to, place) not in visited:
                 waiting.append((to, place, [*pressed, key]))
 
@@ -201,9 +222,12 @@ def expected_report(language, old, new):
             at = next((f"at {'*'.join(way)}" for way, to in after if to == action), "gone")
             dialed = "*".join(keys)
             lines.append(f"{kind}: {dialed} reached {action}, and now {now}; {action} is {at}")
+        elif "0" in keys:
+            seen["kept by way of Back"] += 1
     heading += f", {len(before) - len(lines)} of {len(before)} routes kept\n"
 
     lines += changed_ways_back(old, new)
+    lines += taken_help_screens(old, new)
     known = {action for _, action in before}
     lines += [f"new: {'*'.join(keys)} reaches {to}" for keys, to in after if to not in known]
     return heading + "".join(f"  {line}\n" for line in lines)
@@ -242,6 +266,7 @@ def try_case(rng, folder):
     menu["retired_languages"] = ["dd", "cc"] if rng.random() < 0.85 else ["dd"]
     (folder / "menu.json").write_text(json.dumps(menu))
     for language, screens in previous.items():
+        add_help_screens(rng, screens)
         add_ways_back(rng, screens)
         (folder / f"old/{language}.pack").write_bytes(old_pack(language, screens))
 
@@ -272,7 +297,7 @@ def try_case(rng, folder):
 
 PHRASES = ["WRONG ACTION", "wrong key", "last key", "at a menu", "is gone", "new:", "refused"]
 PHRASES += ["another menu", "back to 1", "screen, and now reaches", "screen, and now has a wrong"]
-PHRASES += ["cc: dropped", "cc: this language", "cc: these actions"]
+PHRASES += ["cc: dropped", "cc: this language", "cc: these actions", "opened a screen"]
 seen = collections.Counter()
 for seed in [*range(250), 432]:  # With 432, old keys still work by way of Back.
     try:
@@ -284,3 +309,4 @@ for seed in [*range(250), 432]:  # With 432, old keys still work by way of Back.
 
 print(dict(seen))
 assert all(seen[phrase] >= 5 for phrase in PHRASES), "the cases should try each kind of change"
+assert seen["kept by way of Back"], "a case should have old keys that still work by way of Back"
