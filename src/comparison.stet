@@ -1,5 +1,6 @@
 // Uses the old walker to find what a new pack does with the keys of the previous one.
 import printf
+import ./consent { Consent, accepts }
 import ./pack { Jump, Pack }
 import ./walker { Ending, Route, Survey, Walker, WayBack }
 
@@ -185,20 +186,20 @@ pub fn Comparison.summary(self) -> Text {
 }
 
 // An indented line for each change, each detour, each takeover and each new action, in that order.
-pub fn Comparison.details(self) -> Text {
-  claim every change in @changes { result.contains(change.line()) }
-  claim every detour in @detours { result.contains(detour.line()) }
-  claim every takeover in @takeovers { result.contains(takeover.line()) }
+pub fn Comparison.details(self, given: Consent) -> Text {
+  claim every change in @changes { result.contains(change.line(given)) }
+  claim every detour in @detours { result.contains(detour.line(given)) }
+  claim every takeover in @takeovers { result.contains(takeover.line(given)) }
 
   var lines = ""
-  for change in @changes { lines.add(change.line()) }
+  for change in @changes { lines.add(change.line(given)) }
   for at, detour in @detours {
-    invariant every done in @detours[..at] { lines.contains(done.line()) }
+    invariant every done in @detours[..at] { lines.contains(done.line(given)) }
 
-    lines.add(detour.line())
+    lines.add(detour.line(given))
   }
 
-  for takeover in @takeovers { lines.add(takeover.line()) }
+  for takeover in @takeovers { lines.add(takeover.line(given)) }
   for route in @added {
     lines.add("  new: {dialed(route.keys)} reaches {printable(route.action)}\n")
   }
@@ -206,16 +207,32 @@ pub fn Comparison.details(self) -> Text {
   lines
 }
 
-pub fn Change.line(self) -> Text {
-  // The mark is there if, and only if, the keys now start another action.
-  claim result.starts_with("  WRONG ACTION: ")
-    == (@ending is :action(other) and other != @route.action)
+// How a line is marked if its keys now start an action that they didn't before.
+fn mark(keys: [Text], action: Text, given: Consent) -> Str {
+  if given.covers(keys, action) { "accepted" } else { "WRONG ACTION" }
+}
+
+// Whether the line is marked as a wrong action, or as an accepted one, just when it should be.
+// `started` is the action that its keys now start, if that isn't what they did before.
+spec fn is_marked(line: Str, keys: [Text], started: Text?, given: Consent) -> Bool {
+  is_accepted = started is some(action) and accepts(given.entries, keys, action)
+  line.starts_with("  accepted: ") == is_accepted
+    and line.starts_with("  WRONG ACTION: ") == (started is not none and not is_accepted)
+}
+
+pub fn Change.line(self, given: Consent) -> Text {
+  claim match @ending {
+    :action(other) if other != @route.action => is_marked(result, @route.keys, other, given)
+    else => is_marked(result, @route.keys, none, given)
+  }
 
   // The line says which route it's about.
   claim result.contains(": {dialed(@route.keys)} reached {printable(@route.action)}, ")
 
   (kind, now) = match @ending {
-    :action(other) if other != @route.action => ("WRONG ACTION", "reaches {printable(other)}")
+    :action(other) if other != @route.action => {
+      (mark(@route.keys, other, given), "reaches {printable(other)}")
+    }
     :action(_) => ("changed", "reaches it before the last key")
     :screen => ("changed", "stops at a menu")
     :wrong_key => ("changed", "has a wrong key")
@@ -226,15 +243,17 @@ pub fn Change.line(self) -> Text {
   "  {kind}: {dialed(@route.keys)} reached {action}, and now {now}; {action} {instead}\n"
 }
 
-pub fn Detour.line(self) -> Text {
-  // The mark is there if, and only if, the key now starts an action.
-  claim result.starts_with("  WRONG ACTION: ") == (@ending is :action(_))
+pub fn Detour.line(self, given: Consent) -> Text {
+  claim match @ending {
+    :action(name) => is_marked(result, @way.screen + [@way.key], name, given)
+    else => is_marked(result, @way.screen + [@way.key], none, given)
+  }
 
   // The line says which way back it's about.
   claim result.contains(": {dialed(@way.screen + [@way.key])} went back to ")
 
   (kind, now) = match @ending {
-    :action(name) => ("WRONG ACTION", "reaches {printable(name)}")
+    :action(name) => (mark(@way.screen + [@way.key], name, given), "reaches {printable(name)}")
     :screen => ("changed", "stops at another menu")
     :wrong_key => ("changed", "has a wrong key")
   }
@@ -243,13 +262,14 @@ pub fn Detour.line(self) -> Text {
   "  {kind}: {dialed(@way.screen + [@way.key])} went back to {destination}, and now {now}\n"
 }
 
-pub fn Takeover.line(self) -> Text {
-  claim result.starts_with("  WRONG ACTION: ")
+pub fn Takeover.line(self, given: Consent) -> Text {
+  claim is_marked(result, @keys, @action, given)
 
   // The line says which screen it's about.
   claim result.contains(": {dialed(@keys)} opened a screen, ")
 
-  "  WRONG ACTION: {dialed(@keys)} opened a screen, and now reaches {printable(@action)}\n"
+  kind = mark(@keys, @action, given)
+  "  {kind}: {dialed(@keys)} opened a screen, and now reaches {printable(@action)}\n"
 }
 
 fn dialed(keys: [Text]) -> Text { printable(keys.join("*")) }

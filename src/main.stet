@@ -108,14 +108,14 @@ fn lost_refusal(language: Str, lost: [Text]) -> Failure {
 
 // Whether the pack was compared with this previous one, which is in the same language, lost no
 // action that isn't retired, and has all of its changes in the report.
-spec fn is_reviewed(built: Pack, previous: [u8], retired: Set<Text>, report: [u8]) -> Bool {
+spec fn is_reviewed(built: Pack, previous: [u8], tree: Tree, report: [u8]) -> Bool {
   any Walker.survey(old_bytes) returned survey {
     old_bytes == previous and any comparison.compare(before, next) returned found {
       before == survey
         and next == built
         and before.language == built.language
-        and found.keeps_actions(retired)
-        and report.contains(found.details())
+        and found.keeps_actions(tree.retired)
+        and report.contains(found.details(tree.reassigned))
     }
   }
 }
@@ -123,16 +123,14 @@ spec fn is_reviewed(built: Pack, previous: [u8], retired: Set<Text>, report: [u8
 spec fn are_reviewed(packs: [Approved], previous: Map<Text, List<u8>>, report: [u8]) -> Bool {
   every each in packs {
     if previous.get(each.pack.language) is some(old_bytes) {
-      is_reviewed(each.pack, old_bytes, each.tree.retired, report)
+      is_reviewed(each.pack, old_bytes, each.tree, report)
     }
   }
 }
 
 // Compares a pack with the previous one, and returns its part of the report.
-fn review(built: Pack, previous: [u8]?, retired: Set<Text>) -> Text {
-  claim if succeeds and previous is some(old_bytes) {
-    is_reviewed(built, old_bytes, retired, result)
-  }
+fn review(built: Pack, previous: [u8]?, tree: Tree) -> Text {
+  claim if succeeds and previous is some(old_bytes) { is_reviewed(built, old_bytes, tree, result) }
 
   heading = "{built.language}: {built.screens.size.with_noun("screen", "screens")}"
   old_bytes = previous else return "{heading}, no previous pack\n"
@@ -141,10 +139,10 @@ fn review(built: Pack, previous: [u8]?, retired: Set<Text>) -> Text {
     panic("the walker can't read a new pack: {e.reason}")
   }
 
-  lost = found.lost_actions(retired)
+  lost = found.lost_actions(tree.retired)
   if not lost.is_empty() { fail lost_refusal(built.language, lost) }
 
-  "{heading}, {found.summary()}\n{found.details()}"
+  "{heading}, {found.summary()}\n{found.details(tree.reassigned)}"
 }
 
 // The folder appears whole or not at all, and never takes the place of another. The report is
@@ -231,7 +229,7 @@ fn prepare(tree: Tree, folder: Path, previous: Map<Text, List<u8>>) -> (List<App
   var packs = List<Approved>(), report = ""
   for language in tree.languages {
     built = build(tree, language, folder)
-    report.add(review(built.pack, previous.get(language), tree.retired))
+    report.add(review(built.pack, previous.get(language), tree))
     packs.push(built)
   }
 

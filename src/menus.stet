@@ -1,5 +1,6 @@
 // The menu file: the tree of menus and actions that all the languages share.
 import json { Json }
+import ./consent { Consent }
 import ./pack { back_key, more_key }
 import ./template { ByteLimit }
 
@@ -20,7 +21,8 @@ pub data Menu { name: Name, items: List<Item> }
 pub data Item { key: Key, target: Target, pinned: Pinned? = none }
 pub type Target = action(Text) | menu(Menu)
 
-// Keys that customers have memorized, and the action that they have to reach.
+// Keys that customers have memorized, and the action that they have to reach, or if they're
+// reassigned, may now start.
 pub data Pin { keys: List<Text>, action: Text }
 
 // The page of its menu, from 0, that a pin needs an item to be on. `by` is that pin's keys.
@@ -32,6 +34,7 @@ pub data Tree {
   values: Map<Text, ByteLimit>,
   home: Menu,
   pins: List<Pin>,
+  reassigned: Consent,
   retired: Set<Text>,            // Actions of the previous packs that are meant to go.
   retired_languages: Set<Text>,  // Likewise for their languages, which may be any text.
 }
@@ -44,6 +47,7 @@ data TreeJson is Json {
   values: Map<Text, ByteLimit> = Map(),
   choices: List<ItemJson>,
   pins: Map<Text, Text> = Map(),
+  reassigned: Map<Text, Text> = Map(),
   retired: List<Text> = [],
   retired_languages: List<Text> = [],
 }
@@ -65,17 +69,22 @@ spec fn has_choices(menu: Menu, choices: [ItemJson]) -> Bool {
 
 // Whether the tree has all that the file lists, and nothing else.
 spec fn is_read_from(tree: Tree, given: TreeJson) -> Bool {
-  listed = given.pins.entry_list()
   tree.screen_bytes == given.screen_bytes
     and tree.languages == given.languages
     and tree.values == given.values
     and has_choices(tree.home, given.choices)
-    and tree.pins.size == listed.size
-    and every at, pin in tree.pins { is_pin(pin, listed[at].key, listed[at].value) }
+    and are_pins(tree.pins, given.pins)
+    and are_pins(tree.reassigned.entries, given.reassigned)
     and every action: Text { tree.retired.has(action) == given.retired.has(action) }
     and every language: Text {
       tree.retired_languages.has(language) == given.retired_languages.has(language)
     }
+}
+
+spec fn are_pins(pins: [Pin], given: Map<Text, Text>) -> Bool {
+  listed = given.entry_list()
+  pins.size == listed.size
+    and every at, pin in pins { is_pin(pin, listed[at].key, listed[at].value) }
 }
 
 spec fn is_pin(pin: Pin, dialed: Str, action: Str) -> Bool {
@@ -110,7 +119,7 @@ fn build_tree(given: TreeJson) -> Tree {
 
   var home = build_menu("home", given.choices), pins = List<Pin>()
   for dialed, action in given.pins {
-    pin = Pin { keys: dialed.split('*').map(key => Text(key)), action }
+    pin = read_pin(dialed, action)
     home.place_pin(pin, 0)
     pins.push(pin)
   }
@@ -121,9 +130,32 @@ fn build_tree(given: TreeJson) -> Tree {
     values: given.values,
     home,
     pins,
+    reassigned: Consent(read_reassigned(given.reassigned)),
     retired: Set.of(given.retired),
     retired_languages,
   }
+}
+
+fn read_pin(dialed: Str, action: Str) -> Pin {
+  Pin { keys: dialed.split('*').map(key => Text(key)), action }
+}
+
+fn read_reassigned(given: Map<Text, Text>) -> List<Pin> {
+  claim if succeeds { are_pins(result, given) }
+
+  var entries = List<Pin>()
+  for dialed, action in given {
+    entry = read_pin(dialed, action)
+    if not entry.keys.all(key => is_digits(key)) {
+      fail BadMenus {
+        reason: "reassigned has the keys \"{dialed}\", which aren't digits joined by *",
+      }
+    }
+
+    entries.push(entry)
+  }
+
+  entries
 }
 
 fn build_menu(name: Name, choices: [ItemJson]) -> Menu {

@@ -61,3 +61,18 @@ test "two pins can't disagree" {
   expect refusal("3*2", "98*3*2") == "pin 3*98*4 and pin 98*3*2 need bills on different screens"
   expect refusal(`"3*2"`, `"1"`).ends_with("appears twice")
 }
+
+fn reassigning(entries: Str) -> Text { "\"reassigned\": \{ {entries} }, \"values\"" }
+
+test "reassigned keys may include Back and More, and needn't lead anywhere" {
+  tree = parse(example.replace(`"values"`, reassigning(`"7*98*0": "nothing", "00": ""`)))
+  expect tree.reassigned.covers(["7", "98", "0"], "nothing") and tree.reassigned.covers(["00"], "")
+}
+
+test "reassigned keys are digits joined by *, and are listed once" {
+  dialed = each("", "*", "1*", "*1", "1**2", "1*#", "1 ", "-1", "١")
+  expect refusal(`"values"`, reassigning("\"1\": \"a\", \"{dialed}\": \"a\""))
+    == "reassigned has the keys \"{dialed}\", which aren't digits joined by *"
+  expect refusal(`"values"`, reassigning(each(`"2*9": "a", "2*9": "a"`, `"2*9": "a", "2*9": "b"`)))
+    == `"reassigned.*, line 4": appears twice`
+}
