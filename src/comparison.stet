@@ -1,6 +1,7 @@
 // Uses the old walker to find what a new pack does with the keys of the previous one.
 import printf
 import ./consent { Consent, accepts }
+import ./menus { Pin }
 import ./pack { Jump, Pack }
 import ./walker { Ending, Route, Survey, Walker, WayBack }
 
@@ -179,6 +180,43 @@ pub fn Comparison.lost_actions(self, retired: Set<Text>) -> List<Text> {
 
   gone = @changes.filter(change => change.new_keys is none).map(change => change.route.action)
   Set.of(gone).difference(retired).keys()
+}
+
+// Whether the bank has accepted each action that the previous pack's keys now start, and didn't.
+pub spec fn Comparison.is_accepted(self, entries: [Pin]) -> Bool {
+  every action: Text {
+    every route in @previous.routes {
+      if action != route.action and @next.starts(route.keys, action) {
+        accepts(entries, route.keys, action)
+      }
+    }
+      and every way in @previous.ways_back {
+        if @next.place_after(way.screen + [way.key]) == :action(action)
+            and is_diverted(way, @next) {
+          accepts(entries, way.screen + [way.key], action)
+        }
+      }
+      and every keys in @previous.help_screens {
+        if @next.starts(keys, action) { accepts(entries, keys, action) }
+      }
+  }
+}
+
+// Whether any line of the details is marked WRONG ACTION.
+pub fn Comparison.has_wrong_action(self, given: Consent) -> Bool {
+  claim result == not @is_accepted(given.entries)
+
+  @changes.any(change => change.is_wrong(given))
+    or @detours.any(detour => detour.is_wrong(given))
+    or @takeovers.any(takeover => not given.covers(takeover.keys, takeover.action))
+}
+
+fn Change.is_wrong(self, given: Consent) -> Bool {
+  @ending is :action(other) and other != @route.action and not given.covers(@route.keys, other)
+}
+
+fn Detour.is_wrong(self, given: Consent) -> Bool {
+  @ending is :action(name) and not given.covers(@way.screen + [@way.key], name)
 }
 
 pub fn Comparison.summary(self) -> Text {

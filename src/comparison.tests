@@ -2,7 +2,6 @@ import runtime
 import sim
 import tasks
 import ./helpers { packed }
-import ./menus { Pin }
 
 fn surveyed(previous: Pack) -> Survey { Walker.survey(previous.encode()) }
 
@@ -96,6 +95,15 @@ test "only a wrong action can be accepted, and its route still isn't kept" {
       + "  changed: 3*1 reached c, and now reaches it before the last key; c is at 3\n"
       + "  accepted: 9 went back to the first screen, and now reaches b\n"
       + "  accepted: 5 opened a screen, and now reaches a\n"
+}
+
+test "each kind of wrong action needs its own consent, and nothing else does" {
+  found = compared("1=a 2=b 3>1 5>2 8>0 9>0, 1=c, 0>0", "1=b 3=c 4=a 5=a 9=b")
+  entries = [("1", "b"), ("5", "a"), ("9", "b")].map(((key, action)) => Pin { keys: [key], action })
+  expect not found.has_wrong_action(Consent(entries))
+
+  left_out = each("1", "5", "9")
+  expect found.has_wrong_action(Consent(entries.filter(entry => entry.keys[0] != left_out)))
 }
 
 test "a lost shortcut is reported, though its action is still where it was" {

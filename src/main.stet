@@ -39,6 +39,9 @@ Options is cli.Cli {
   previous as "--previous FOLDER"
 }
 
+// What was found by comparing packs. `has_wrong_action` says that a line of it needs consent.
+data Report { text: Text, has_wrong_action: Bool = false }
+
 // Each holds the message for the user.
 type Failure = refused(Text) | unreadable(Text) | unwritten(Text)
 
@@ -107,20 +110,22 @@ fn lost_refusal(language: Str, lost: [Text]) -> Failure {
 }
 
 // Whether the pack was compared with this previous one, which is in the same language, lost no
-// action that isn't retired, and has all of its changes in the report.
-spec fn is_reviewed(built: Pack, previous: [u8], tree: Tree, report: [u8]) -> Bool {
+// action that isn't retired, and has all of its changes in the report, which says so if one of them
+// is a wrong action that the bank hasn't accepted.
+spec fn is_reviewed(built: Pack, previous: [u8], tree: Tree, report: Report) -> Bool {
   any Walker.survey(old_bytes) returned survey {
     old_bytes == previous and any comparison.compare(before, next) returned found {
       before == survey
         and next == built
         and before.language == built.language
         and found.keeps_actions(tree.retired)
-        and report.contains(found.details(tree.reassigned))
+        and report.text.contains(found.details(tree.reassigned))
+        and (report.has_wrong_action or found.is_accepted(tree.reassigned.entries))
     }
   }
 }
 
-spec fn are_reviewed(packs: [Approved], previous: Map<Text, List<u8>>, report: [u8]) -> Bool {
+spec fn are_reviewed(packs: [Approved], previous: Map<Text, List<u8>>, report: Report) -> Bool {
   every each in packs {
     if previous.get(each.pack.language) is some(old_bytes) {
       is_reviewed(each.pack, old_bytes, each.tree, report)
@@ -129,11 +134,11 @@ spec fn are_reviewed(packs: [Approved], previous: Map<Text, List<u8>>, report: [
 }
 
 // Compares a pack with the previous one, and returns its part of the report.
-fn review(built: Pack, previous: [u8]?, tree: Tree) -> Text {
+fn review(built: Pack, previous: [u8]?, tree: Tree) -> Report {
   claim if succeeds and previous is some(old_bytes) { is_reviewed(built, old_bytes, tree, result) }
 
   heading = "{built.language}: {built.screens.size.with_noun("screen", "screens")}"
-  old_bytes = previous else return "{heading}, no previous pack\n"
+  old_bytes = previous else return Report { text: "{heading}, no previous pack\n" }
   survey = survey_previous(built.language, old_bytes)
   found = comparison.compare(survey, built) catch e {
     panic("the walker can't read a new pack: {e.reason}")
@@ -142,7 +147,16 @@ fn review(built: Pack, previous: [u8]?, tree: Tree) -> Text {
   lost = found.lost_actions(tree.retired)
   if not lost.is_empty() { fail lost_refusal(built.language, lost) }
 
-  "{heading}, {found.summary()}\n{found.details(tree.reassigned)}"
+  Report {
+    text: "{heading}, {found.summary()}\n{found.details(tree.reassigned)}",
+    has_wrong_action: found.has_wrong_action(tree.reassigned),
+  }
+}
+
+fn print_report(report: Str) {
+  io.write_stdout(report) catch e {
+    fail Failure.unwritten("the report can't be printed, so no packs were written: {e}")
+  }
 }
 
 // The folder appears whole or not at all, and never takes the place of another. The report is
@@ -160,10 +174,7 @@ fn save(out: Path, packs: [Approved], report: Str) {
 
   options = system.TreeOptions { max_total_bytes: Size.largest(), mode: 0o666 }
   file_trees.save_tree_with(out, options, (edit folder) => {
-    io.write_stdout(report) catch e {
-      fail Failure.unwritten("the report can't be printed, so no packs were written: {e}")
-    }
-
+    print_report(report)
     for each in packs {
       folder.add_file("{each.pack.language}.pack", fill: add => add(each.pack.encode()))
     }
@@ -213,7 +224,7 @@ fn check_retired(language: Text, previous: [u8], tree: Tree) {
 }
 
 // Builds each language's pack, and returns them with the report.
-fn prepare(tree: Tree, folder: Path, previous: Map<Text, List<u8>>) -> (List<Approved>, Text) {
+fn prepare(tree: Tree, folder: Path, previous: Map<Text, List<u8>>) -> (List<Approved>, Report) {
   claim if succeeds { is_full_set(result.0, tree) }
   claim if succeeds { are_reviewed(result.0, previous, result.1) }
   claim if succeeds { keeps_languages(tree, previous) }
@@ -222,21 +233,23 @@ fn prepare(tree: Tree, folder: Path, previous: Map<Text, List<u8>>) -> (List<App
   claim if succeeds {
     every language, _ in previous {
       tree.languages.any(listed => listed[..] == language)
-        or result.1.contains(dropped_line(language))
+        or result.1.text.contains(dropped_line(language))
     }
   }
 
-  var packs = List<Approved>(), report = ""
+  var packs = List<Approved>(), report = Report { text: "" }
   for language in tree.languages {
     built = build(tree, language, folder)
-    report.add(review(built.pack, previous.get(language), tree))
+    reviewed = review(built.pack, previous.get(language), tree)
+    report.text.add(reviewed.text)
+    if reviewed.has_wrong_action { report.has_wrong_action = true }
     packs.push(built)
   }
 
   for language, old_bytes in previous {
     if not tree.languages.any(listed => listed[..] == language) {
       check_retired(language, old_bytes, tree)
-      report.add(dropped_line(language))
+      report.text.add(dropped_line(language))
     }
   }
 
@@ -250,12 +263,14 @@ fn dropped_line(language: Str) -> Text {
 fn run(options: Options) {
   claim if succeeds { save returned _ }
 
-  // If there are previous packs, the new ones are saved only after a review against them.
+  // If there are previous packs, the new ones are saved only after a review against them, which
+  // found no wrong action that the bank hasn't accepted.
   claim before save(_, packs, _) {
     options.previous is none
       or last read_packs returned previous
         and last prepare returned prepared
         and are_reviewed(packs, previous, prepared.1)
+        and not prepared.1.has_wrong_action
   }
 
   // No language, and none of its actions, goes unless the menu file retires it.
@@ -268,12 +283,12 @@ fn run(options: Options) {
 
   // However the run ends, no pack is written until all of that review's report has been printed.
   claim before file_trees.TreeWriter.add_file(_, _, _, _) {
-    last prepare returned prepared and io.printed() == prepared.1.bytes
+    last prepare returned prepared and io.printed() == prepared.1.text.bytes
   }
 
   // A run that succeeds has printed nothing else.
   claim if succeeds {
-    last prepare returned prepared and io.printed() == prepared.1.bytes
+    last prepare returned prepared and io.printed() == prepared.1.text.bytes
   }
 
   source = read(options.menu.path())
@@ -286,7 +301,14 @@ fn run(options: Options) {
   }
 
   (packs, report) = prepare(tree, options.translations.path(), previous)
-  save(options.out.path(), packs, report)
+  if report.has_wrong_action {
+    print_report(report.text)
+    fail Failure.refused(
+      "the keys marked WRONG ACTION now start another action; if that's meant, list them in reassigned"
+    )
+  }
+
+  save(options.out.path(), packs, report.text)
 }
 
 fn main() -> u8 {

@@ -151,12 +151,13 @@ const bills_menu = `"choices": [{ "key": "1", "action": "balance" },`
 // Writes a menu file with these fields, and the same words for each language that the tests use.
 fn write_menu(fields: Str) {
   write_file("menu.json", "\{ \"screen_bytes\": 120, {fields} }")
-  for language in ["en", "en-KE", "fr"] {
+  for language in ["en", "en-KE", "fr", "sw"] {
     write_file(
       "words/{language}.json",
       `{ "more": "More", "back": "Back",`
         + `"titles": { "home": "Bank", "bills": "Bills", "tv": "TV" },`
         + `"labels": { "balance": "Balance", "send_money": "Send", "bills": "Bills", "tv": "TV",`
+        + `"buy_airtime": "Airtime", "take_loan": "Loan",`
         + `"pay_power": "Power", "pay_water": "Water", "pay_tv": "TV", "pay_rent": "Rent" } }`,
     )
   }
@@ -169,6 +170,17 @@ fn write_previous(language: Str, screens: Str) {
 fn expect_report(report: Str, languages: [Str] = ["en"]) {
   expect run_command("{write_new} --previous old") == CommandResult { stdout: report }
   for language in languages { expect read_file_bytes("new/{language}.pack") is not none }
+}
+
+fn expect_wrong_action(report: Str) {
+  expect run_command("{write_new} --previous old") == CommandResult {
+    exit_code: 1,
+    stdout: report,
+    stderr: "menupacks: refused: the keys marked WRONG ACTION now start another action; "
+      + "if that's meant, list them in reassigned\n",
+  }
+
+  for language in ["en", "sw"] { expect read_file_bytes("new/{language}.pack") is none }
 }
 
 // On the second page of bills, Back leads home.
@@ -208,13 +220,110 @@ test "changed ways back come between the changed routes and the new ones" with s
         + `{ "key": "9", "action": "pay_rent" }] }]`
     )
 
-    expect_report("""
+    expect_wrong_action("""
       en: 3 screens, 2 of 3 routes kept
         changed: 1 reached balance, and now has a wrong key; balance is at 3
         WRONG ACTION: 2*9 went back to the first screen, and now reaches pay_rent
         changed: 2*2*8 went back to 2, and now has a wrong key
         changed: 2*2*00 went back to the first screen, and now has a wrong key
         new: 2*9 reaches pay_rent
+
+      """)
+  })
+}
+
+const swapped_menu = `"choices": [{ "key": "1", "action": "send_money" },`
+  + `{ "key": "2", "action": "buy_airtime" }, { "key": "3", "action": "balance" },`
+  + `{ "key": "10", "action": "send_money" }]`
+
+test "a wrong action is refused after the whole report, even if it's pinned" with scenarios {
+  with_example(() => {
+    write_previous("en", "1=balance 10=buy_airtime")
+    write_previous("sw", "1=balance 2=send_money 3=balance")
+    write_menu(
+      `"languages": ["en", "sw"], "pins": { "2": "buy_airtime" },`
+        + `"reassigned": { "1": "send_money", "2": "balance" },`
+        + swapped_menu
+    )
+
+    expect_wrong_action("""
+      en: 1 screen, 0 of 2 routes kept
+        accepted: 1 reached balance, and now reaches send_money; balance is at 3
+        WRONG ACTION: 10 reached buy_airtime, and now reaches send_money; buy_airtime is at 2
+        new: 1 reaches send_money
+        new: 10 reaches send_money
+      sw: 1 screen, 1 of 3 routes kept
+        accepted: 1 reached balance, and now reaches send_money; balance is at 3
+        WRONG ACTION: 2 reached send_money, and now reaches buy_airtime; send_money is at 1
+        new: 2 reaches buy_airtime
+
+      """)
+  })
+}
+
+test "every other refusal comes before a wrong action, and consent retires nothing" with scenarios {
+  with_example(() => {
+    write_previous("en", "1=balance 2=buy_airtime 10=send_money")
+    write_previous("sw", "2=pay_rent")
+    languages = each(`["en", "sw"]`, `["en"], "retired_languages": ["sw"]`)
+    fields = `"reassigned": { "2": "buy_airtime" }, "languages": ` + languages + "," + swapped_menu
+    write_menu(fields)
+    expect_failure(
+      "{write_new} --previous old",
+      1,
+      "refused: sw: these actions are gone, and aren't listed as retired: pay_rent",
+    )
+
+    // Only the first language now has a wrong action.
+    write_menu(fields + `, "retired": ["pay_rent"]`)
+    refused = run_command("{write_new} --previous old")
+    expect refused.exit_code == 1 and refused.stderr.contains("reassigned")
+    expect refused.stdout.count("WRONG ACTION") == 1 and refused.stdout.contains("\nsw: ")
+  })
+}
+
+test "accepted routes, ways back and help screens refuse nothing" with scenarios {
+  with_example(() => {
+    write_previous(
+      "en",
+      "1>1 2>3 5>4, 1=take_loan 2=loan_rates 3>2 0>0, 0>1, 1=pay_water 9>0 0>0, 0>0",
+    )
+    write_menu(
+      `"languages": ["en"], "retired": ["loan_rates"], "reassigned": {`
+        + `"1": "send_money", "2*9": "pay_rent", "5": "balance", "7*98*0": "nothing" },`
+        + `"choices": [{ "key": "1", "action": "send_money" },`
+        + `{ "key": "2", "menu": "bills", "choices": [{ "key": "1", "action": "pay_water" },`
+        + `{ "key": "9", "action": "pay_rent" }] },`
+        + `{ "key": "4", "action": "take_loan" }, { "key": "5", "action": "balance" }]`
+    )
+
+    expect_report("""
+      en: 2 screens, 1 of 3 routes kept
+        accepted: 1*1 reached take_loan, and now reaches send_money; take_loan is at 4
+        accepted: 1*2 reached loan_rates, and now reaches send_money; loan_rates is gone
+        accepted: 2*9 went back to the first screen, and now reaches pay_rent
+        accepted: 1*3 opened a screen, and now reaches send_money
+        accepted: 5 opened a screen, and now reaches balance
+        new: 1 reaches send_money
+        new: 5 reaches balance
+        new: 2*9 reaches pay_rent
+
+      """)
+  })
+}
+
+test "a help screen whose key now starts an action is refused" with scenarios {
+  with_example(() => {
+    write_previous("en", "1=balance 5>1 6>2, 0>0, 0>0")
+    write_menu(
+      `"languages": ["en"], "choices": [{ "key": "1", "action": "balance" },`
+        + `{ "key": "5", "action": "send_money" }]`
+    )
+
+    expect_wrong_action("""
+      en: 1 screen, 1 of 1 routes kept
+        WRONG ACTION: 5 opened a screen, and now reaches send_money
+        new: 5 reaches send_money
 
       """)
   })

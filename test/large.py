@@ -40,9 +40,9 @@ def last_action(choices):
     return last_action(choices[-1]["choices"]) if "menu" in choices[-1] else choices[-1]
 
 
-def build(choices, pins, *options, retired=()):
+def build(choices, pins, *options, retired=(), reassigned=()):
     menu = {"screen_bytes": 160, "languages": LANGUAGES, "pins": pins, "choices": choices}
-    Path("menu.json").write_text(json.dumps({**menu, "retired": retired}))
+    Path("menu.json").write_text(json.dumps({**menu, "retired": retired, "reassigned": dict(reassigned)}))
     texts = {name: "A label of some size" for name in ["home", *names(choices)]}
     for language in LANGUAGES:
         words = {"more": "More", "back": "Back", "titles": texts, "labels": texts}
@@ -52,8 +52,8 @@ def build(choices, pins, *options, retired=()):
     return subprocess.run(command, capture_output=True, text=True)
 
 
-def expect_report(run, kept, routes, lines):
-    assert run.returncode == 0, run.stderr
+def expect_report(run, kept, routes, lines, exit_code=0):
+    assert run.returncode == exit_code, run.stderr
     found = [re.sub(r" [\d,]+ screens,", "", line) for line in run.stdout.splitlines()]
     expected = [[f"{language}: {kept} of {routes} routes kept", *lines] for language in LANGUAGES]
     assert found == sum(expected, []), found[:5]
@@ -96,7 +96,12 @@ def run(case, choices, pins, routes, last_keys):
         f"  WRONG ACTION: {last_keys} reached {gone}, and now reaches other; {gone} is gone",
         f"  new: {last_keys} reaches other",
     ]
-    expect_report(build(choices, pins, *options, retired=[gone]), routes - 1, routes, lines)
+    expect_report(build(choices, pins, *options, retired=[gone]), routes - 1, routes, lines, 1)
+    assert not Path(f"{case}3").exists()
+
+    lines[0] = lines[0].replace("WRONG ACTION", "accepted")
+    accepted = build(choices, pins, *options, retired=[gone], reassigned={last_keys: "other"})
+    expect_report(accepted, routes - 1, routes, lines)
 
 
 # Five choices fit on a screen, beside More and Back.

@@ -23,6 +23,7 @@ import pack_writer
 KEYS = ["1", "2", "3", "4", "11"]
 ACTIONS = ["a", "b", "c", "d", "e", "f"]
 LABELS = {"aa": "word", "bb": "a longer one"}  # So each language splits in its own way.
+WRONG_ACTION = re.compile(r"WRONG ACTION: (\S+) .*, and now reaches (\w+)")
 
 
 def random_target(rng, depth):
@@ -248,6 +249,45 @@ def expected_refusal(menu, previous):
     return None
 
 
+def random_consent(rng, report):
+    """Returns entries for some or all of the wrong actions, a few of them cut short or mistaken."""
+    entries, share = {"7*98*0": "a"}, rng.choice([0.7, 1, 1])
+    for dialed, action in WRONG_ACTION.findall(report):
+        keys = dialed.split("*")
+        if rng.random() < share:
+            keys = keys[: rng.randint(1, len(keys))] if rng.random() < 0.3 else keys
+            entries.setdefault("*".join(keys), action)
+        else:
+            entries.setdefault(*rng.choice([(dialed, "other"), (dialed + "1", action), ("1", action)]))
+    return entries
+
+
+def with_consent(report, entries):
+    def marked(line):
+        dialed, action = line.groups()
+        named = [keys for keys in entries if f"{dialed}*".startswith(f"{keys}*")]
+        is_accepted = any(entries[keys] == action for keys in named)
+        return line[0].replace("WRONG ACTION", "accepted") if is_accepted else line[0]
+
+    return WRONG_ACTION.sub(marked, report)
+
+
+def run_program(folder, menu, out):
+    (folder / "menu.json").write_text(json.dumps(menu))
+    command = [os.environ["PROGRAM"], "menu.json", ".", "--previous", "old", "--out", out]
+    return subprocess.run(command, cwd=folder, capture_output=True, text=True)
+
+
+def check_outcome(run, report, out):
+    """The whole report is printed, and there are packs only if it has no wrong action."""
+    assert run.stdout == report, f"got:\n{run.stdout}expected:\n{report}"
+    if "WRONG ACTION" in report:
+        assert run.returncode == 1 and "reassigned" in run.stderr and not out.exists(), run
+    else:
+        assert (run.returncode, run.stderr) == (0, ""), run
+        assert sorted(os.listdir(out)) == [f"{language}.pack" for language in LABELS]
+
+
 def try_case(rng, folder):
     """Returns all that the program printed."""
     old_tree = random_choices(rng, 0)
@@ -264,14 +304,12 @@ def try_case(rng, folder):
     if "cc" in previous and rng.random() < 0.4:  # It may have actions that no other pack has.
         previous["cc"] = split_by_hand(rng, random_choices(rng, 0))
     menu["retired_languages"] = ["dd", "cc"] if rng.random() < 0.85 else ["dd"]
-    (folder / "menu.json").write_text(json.dumps(menu))
     for language, screens in previous.items():
         add_help_screens(rng, screens)
         add_ways_back(rng, screens)
         (folder / f"old/{language}.pack").write_bytes(old_pack(language, screens))
 
-    command = [os.environ["PROGRAM"], "menu.json", ".", "--previous", "old", "--out", "new"]
-    run = subprocess.run(command, cwd=folder, capture_output=True, text=True)
+    run = run_program(folder, menu, "new")
     for language, screens in previous.items():
         assert (folder / f"old/{language}.pack").read_bytes() == old_pack(language, screens)
 
@@ -280,24 +318,36 @@ def try_case(rng, folder):
         assert (run.returncode, run.stdout) == (1, "") and not (folder / "new").exists(), run
         return run.stderr
 
-    assert (run.returncode, run.stderr) == (0, ""), run
-    assert sorted(os.listdir(folder / "new")) == [f"{language}.pack" for language in LABELS]
+    # If the packs were refused, they can be seen by accepting all that the report warned of.
+    out, everything = folder / "new", dict(WRONG_ACTION.findall(run.stdout))
+    if everything:
+        out, accepted = folder / "all", run_program(folder, {**menu, "reassigned": everything}, "all")
+
     expected = ""
     for language in LABELS:
-        written = pack_format.decode((folder / f"new/{language}.pack").read_bytes())
+        written = pack_format.decode((out / f"{language}.pack").read_bytes())
         new = [{key: jump for key, _, jump in screen.choices} for screen in written.screens]
         expected += expected_report(language, previous.get(language), new)
         if language in previous:
             part = re.search(rf"^{language}: .*\n(  .*\n)*", run.stdout, re.MULTILINE)[0]
             check_no_surprises(previous[language], new, part)
     expected += "cc: dropped, with all of its routes\n" * ("cc" in previous)
-    assert run.stdout == expected, f"got:\n{run.stdout}expected:\n{expected}"
+    check_outcome(run, expected, folder / "new")
+    if not everything:
+        return run.stdout
+
+    check_outcome(accepted, expected.replace("WRONG ACTION", "accepted"), out)
+    entries = random_consent(rng, expected)
+    partly = run_program(folder, {**menu, "reassigned": entries}, "some")
+    check_outcome(partly, with_consent(expected, entries), folder / "some")
+    seen[f"exit {partly.returncode} with some consent"] += 1
     return run.stdout
 
 
 PHRASES = ["WRONG ACTION", "wrong key", "last key", "at a menu", "is gone", "new:", "refused"]
 PHRASES += ["another menu", "back to 1", "screen, and now reaches", "screen, and now has a wrong"]
 PHRASES += ["cc: dropped", "cc: this language", "cc: these actions", "opened a screen"]
+PHRASES += ["exit 0 with some consent", "exit 1 with some consent"]
 seen = collections.Counter()
 for seed in [*range(250), 432]:  # With 432, old keys still work by way of Back.
     try:

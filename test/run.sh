@@ -61,6 +61,17 @@ if [ -w /dev/full ]; then
   expect_text out 'order_cheques is gone'
 fi
 
+# Swapping two actions is refused, and leaves nothing behind.
+mkdir swapped
+sed 's/send_money/SWAP/; s/buy_airtime/send_money/; s/SWAP/buy_airtime/' "$example/menu.json" \
+  > swapped.json
+set -- "$PROGRAM" swapped.json "$example/translations" --previous new --out swapped/new
+expect_exit 1 "$@"
+expect_text out 'WRONG ACTION: 2 reached send_money, and now reaches buy_airtime'
+expect_text err reassigned
+[ ! -w /dev/full ] || expect_exit 3 sh -c '"$@" > /dev/full' sh "$@"
+rmdir swapped
+
 expect_exit 2 "$PROGRAM" missing "$example/translations" --out other
 expect_text err 'no such file or folder'
 
