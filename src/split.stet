@@ -1,14 +1,18 @@
-// Decides where a menu is cut into pages, from sizes alone. Pages count from 0.
+// Decides where a menu is cut into pages, from sizes and counts of routes alone. Pages count
+// from 0.
 //
-// Filling each page in turn isn't enough. A pin may need an earlier page to end early, and a long
-// choice may fit only on the last page, which has no More. So this first works out, from the end,
-// which cuts leave a rest that can still be laid out.
+// Filling each page in turn isn't enough. A pin or a known route may need an earlier page to end
+// early, and a long choice may fit only on the last page, which has no More. So this first works
+// out, from the end, which cuts leave a rest that can still be laid out, and what that can keep.
 
 // The limit, and the bytes of what a page shows besides the menu's own choices.
 pub data Frame { limit: Size, title: Size, more: Size, back: Size, has_parent: Bool }
 
-// A choice's bytes, and the page that it has to be on, if any.
-pub data Line { bytes: Size, page: Size? = none }
+// A choice's bytes, and the page that it has to be on, if any. `kept` has the pages on which it
+// would keep previous routes, and how many.
+pub data Line { bytes: Size, page: Size? = none, kept: Map<Int, Size> = Map() }
+
+pub fn Line.kept_on(self, page: Int) -> Size { @kept.get(page) else 0 }
 
 spec fn bytes_of(lines: [Line], start: Int, end: Int) -> Int {
   if 0 <= start <= end <= lines.size { lines[start..end].sum(line => line.bytes) } else { 0 }
@@ -32,8 +36,8 @@ spec fn is_split(lines: [Line], frame: Frame, cuts: [Size]) -> Bool {
     and every page in 0..cuts.size - 1 { is_page(lines, frame, page, cuts[page], cuts[page + 1]) }
 }
 
-// Returns where each page starts, and then where the last one ends. Early pages are as full as
-// they can be.
+// Returns where each page starts, and then where the last one ends. Of the splits that keep the
+// most routes, it's the one whose early pages are the fullest.
 pub fn cuts(lines: [Line], frame: Frame) -> List<Size>? {
   require not lines.is_empty()
 
@@ -45,14 +49,14 @@ pub fn cuts(lines: [Line], frame: Frame) -> List<Size>? {
     every other: List<Size> { not is_split(lines, frame, other) }
   }
 
-  free_page = first_free_page(lines)
-  can_finish = finishes(lines, frame, free_page)
-  if not can_finish[0][0] { return none }
+  most = most_kept(lines, frame)
+  if most[0][0] is none { return none }
 
   var found: List<Size> = [0], start: Size = 0
   while start < lines.size {
-    start = furthest_end(lines, frame, found.size - 1, start, can_finish, free_page)
+    best = best_page(lines, frame, most, found.size - 1, start)
       else panic("a page that can be finished has an end")
+    start = best.end
     found.push(start)
   }
 
@@ -66,10 +70,11 @@ pub fn size_alone(lines: [Line], frame: Frame, at: Size) -> Int {
   frame.title + lines[at].bytes + more + back
 }
 
-// The pages from this one on are all alike: they have a Back, and nothing is pinned to them.
+// The pages from this one on are all alike: they have a Back, and no pin or route needs them.
 spec fn is_free(lines: [Line], page: Int) -> Bool {
   page >= 1 and every line in lines {
-    if line.page is some(pinned) { pinned < page }
+    (if line.page is some(pinned) { pinned < page })
+      and every known, _ in line.kept { known < page }
   }
 }
 
@@ -79,130 +84,60 @@ fn first_free_page(lines: [Line]) -> Size {
   var free_page: Size = 1
   for line in lines {
     if line.page is some(pinned) { free_page = max(free_page, pinned + 1) }
+    for known, _ in line.kept { free_page = max(free_page, known + 1) }
   }
 
   free_page
 }
 
-// Whether the table has a yes for each of a split's pages that starts at `from` or later.
-spec fn is_marked(can_finish: [List<Bool>], free_page: Int, cuts: [Size], from: Int) -> Bool {
-  every page in 0..cuts.size - 1 {
-    if cuts[page] >= from { says_yes(can_finish, cuts[page], min(page, free_page)) }
-  }
-}
+// `most[start][page]` is the most routes that the lines from `start` on can keep, from that page
+// on, or none if they can't be laid out. A row's last entry stands for all of the free pages.
+type Most = List<List<Int?>>
 
-spec fn says_yes(can_finish: [List<Bool>], start: Int, page: Int) -> Bool {
-  0 <= start < can_finish.size and 0 <= page < can_finish[start].size and can_finish[start][page]
-}
-
-// `result[start][page]` says whether the lines from `start` on can be laid out from that page on.
-fn finishes(lines: [Line], frame: Frame, free_page: Size) -> List<List<Bool>> {
-  proved require is_free(lines, free_page)
-  claim every other: List<Size> {
-    if is_split(lines, frame, other) { is_marked(result, free_page, other, 0) }
-  }
-
-  var can_finish = List.filled(lines.size, List<Bool>())
+fn most_kept(lines: [Line], frame: Frame) -> Most {
+  free_page = first_free_page(lines)
+  var most = List.filled(lines.size, List<Int?>())
   for start in reverse 0..lines.size {
-    invariant every other: List<Size> {
-      if is_split(lines, frame, other) { is_marked(can_finish, free_page, other, start) }
-    }
-
-    can_finish[start] = finishes_from(lines, frame, start, can_finish, free_page)
+    row = List.filled_by(free_page + 1, page => best_page(lines, frame, most, page, start)?.kept)
+    most[start] = row
   }
 
-  can_finish
+  most
 }
 
-fn finishes_from(
-  lines: [Line],
-  frame: Frame,
-  start: Size,
-  can_finish: [List<Bool>],
-  free_page: Size,
-) -> List<Bool> {
-  proved require is_free(lines, free_page)
-  claim result.size == free_page + 1
-  claim every page: Size {
-    every end: Size {
-      if is_step(lines, frame, page, start, end, can_finish, free_page) {
-        result[min(page, free_page)]
-      }
-    }
-  }
+// Where a page ends, and the most routes that it and the pages after it then keep.
+data Page { end: Size, kept: Int }
 
-  var by_page = List<Bool>()
-  for page in 0..free_page + 1 {
-    invariant by_page.size == page
-    invariant every earlier in 0..page {
-      every end: Size {
-        if is_step(lines, frame, earlier, start, end, can_finish, free_page) { by_page[earlier] }
-      }
-    }
-
-    by_page.push(furthest_end(lines, frame, page, start, can_finish, free_page) is not none)
-  }
-
-  by_page
-}
-
-// Whether this may be a page, and the table says that the rest can follow it.
-spec fn is_step(
-  lines: [Line],
-  frame: Frame,
-  page: Int,
-  start: Int,
-  end: Int,
-  can_finish: [List<Bool>],
-  free_page: Int,
-) -> Bool {
-  is_page(lines, frame, page, start, end)
-    and (end == lines.size or says_yes(can_finish, end, min(page + 1, free_page)))
-}
-
-// The furthest that a page can go from `start`, and leave a rest that can be laid out.
-fn furthest_end(
-  lines: [Line],
-  frame: Frame,
-  page: Size,
-  start: Size,
-  can_finish: [List<Bool>],
-  free_page: Size,
-) -> Size? {
+// Of the ends that leave a rest that can be laid out, finds the furthest that keeps the most.
+fn best_page(lines: [Line], frame: Frame, most: Most, page: Size, start: Size) -> Page? {
   require start <= lines.size
-  claim if result is some(end) { is_page(lines, frame, page, start, end) }
-  claim if result is none {
-    every end: Size {
-      not is_step(lines, frame, page, start, end, can_finish, free_page)
-    }
-  }
+  claim if result is some(best) { is_page(lines, frame, page, start, best.end) }
 
-  next_page = min(page + 1, free_page)
   fixed = frame.title + if page > 0 or frame.has_parent { frame.back } else { 0 }
-  var size = fixed, furthest: Size? = none
+  var size = fixed, kept = 0, best: Page? = none
   for at in start..lines.size {
     invariant size == fixed + bytes_of(lines, start, at)
     invariant every shown in start..at {
       if lines[shown].page is some(pinned) { pinned == page }
     }
 
-    invariant if furthest is none {
-      every end: Size {
-        if end <= at {
-          not is_step(lines, frame, page, start, end, can_finish, free_page)
-        }
-      }
-    }
-
     size += lines[at].bytes
-
     if size > frame.limit or (lines[at].page is some(pinned) and pinned != page) { break }
 
+    kept += lines[at].kept_on(page)
     end = at + 1
-    if end == lines.size or (size + frame.more <= frame.limit and can_finish[end][next_page]) {
-      furthest = end
+    rest: Int? = if end == lines.size {
+      0
+    } else if size + frame.more <= frame.limit {
+      most[end][min(page + 1, most[end].size - 1)]
+    } else {
+      none
+    }
+
+    if rest is some(later) and not (best is some(other) and other.kept > kept + later) {
+      best = Page { end, kept: kept + later }
     }
   }
 
-  furthest
+  best
 }

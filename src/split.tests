@@ -31,18 +31,43 @@ test "a page ends early if filling it would strand a long choice" {
   expect cuts(lines, plain) == [0, 1, 2, 4]
 }
 
+test "known routes may split a menu that would fit, but not against a pin or the limit" {
+  var lines = free([5, 5, 5])
+  lines[1].kept[1] = 1
+  expect cuts(lines, plain) == [0, 1, 3]
+
+  lines[2].page = 0
+  expect cuts(lines, plain) == [0, 3]
+
+  lines = free([15, 15])
+  lines[1].kept[0] = 9
+  expect cuts(lines, plain) == [0, 1, 2]
+}
+
+test "a choice with more routes outweighs several with fewer, and a tie fills the early page" {
+  var lines = free([5, 5, 5, 5])
+  for at in 2..4 { lines[at].kept[0] = 1 }
+  lines[1].kept[1] = 3
+  expect cuts(lines, plain) == [0, 1, 4]
+
+  lines[1].kept[1] = 2
+  expect cuts(lines, plain) == [0, 4]
+}
+
 type Few = Int where 0 <= it <= 3
 type Short = Int where 1 <= it <= 12
-type Drawn = List<(Short, Few?)> where 1 <= it.size <= 7
+type Drawn = List<(Short, Few?, List<(Few, Few)>)> where 1 <= it.size <= 7
 
-// Tries every set of cuts, and keeps the one whose early pages are the fullest.
+// Tries every set of cuts, and of those that keep the most, takes the one with the fullest early
+// pages.
 fn best_by_search(lines: [Line], frame: Frame) -> List<Size>? {
-  var allowed = List<List<Size>>()
+  var allowed = List<(Int, List<Size>)>()
   for mask in 0..1 << (lines.size - 1) {
-    var tried: List<Size> = [0], used = frame.title, is_allowed = true
+    var tried: List<Size> = [0], used = frame.title, kept = 0, is_allowed = true
     if frame.has_parent { used += frame.back }
     for at, line in lines {
       used += line.bytes
+      kept += line.kept.get(tried.size - 1) else 0
       if line.page is some(page) and page != tried.size - 1 { is_allowed = false }
       if ((mask >> at) & 1) == 1 {
         if used + frame.more > frame.limit { is_allowed = false }
@@ -51,18 +76,24 @@ fn best_by_search(lines: [Line], frame: Frame) -> List<Size>? {
       }
     }
 
-    if is_allowed and used <= frame.limit { allowed.push(tried + [lines.size]) }
+    if is_allowed and used <= frame.limit { allowed.push((kept, tried + [lines.size])) }
   }
 
-  allowed.sorted().last()
+  allowed.sorted().last().map(best => best.1)
 }
 
 test "matches a search of every split" (drawn: Drawn, more: Short, back: Short, has_parent: Bool) {
   for limit in 10..40 {
     frame = Frame { limit, title: 3, more, back, has_parent }
     for pins in 0..=drawn.size {
-      var lines = drawn.map(((bytes, _)) => Line { bytes })
+      var lines = drawn.map(((bytes, _, _)) => Line { bytes })
       for at in pins..drawn.size { lines[at].page = drawn[at].1.map(page => Size(page)) }
+      expect cuts(lines, frame) == best_by_search(lines, frame)
+
+      for at, (_, _, known) in drawn {
+        for (page, routes) in known { lines[at].kept[page] = routes }
+      }
+
       expect cuts(lines, frame) == best_by_search(lines, frame)
     }
   }
