@@ -2,27 +2,39 @@
 import ./menus { Menu, Name, Tree }
 import ./pack { Choice, Jump, Pack, Screen, back_key, more_key }
 import ./split { Frame, Line }
-import ./template { ByteLimit, Template, longest_size }
+import ./steering { Entry, Outline, Plan }
+import ./template { Template, longest_size }
 import ./translations { Translation }
+import ./walker { Route }
 
 pub data NoLayout { reason: Text }
 
-pub fn lay_out(tree: Tree, language: Name, words: Translation) -> Pack {
-  claim if succeeds {
-    result.language == language and result.screen_bytes == tree.screen_bytes
-  }
+// Measures every menu in one language's words, and refuses the first that can't be split.
+pub fn measure(tree: Tree, words: Translation) -> Outline {
+  measure_menu(tree.home, tree, false, words)
+}
+
+// `home` is what `measure` returned, and `known` has the routes of the language's previous pack.
+pub fn lay_out(
+  tree: Tree,
+  language: Name,
+  words: Translation,
+  home: Outline,
+  known: [Route],
+) -> Pack {
+  claim result.language == language and result.screen_bytes == tree.screen_bytes
 
   var built = Pack { language, screen_bytes: tree.screen_bytes, screens: [] }
-  add_menu(edit built, tree.home, none, words)
+  add_menu(edit built, tree.home, steering.best_plan(home, known), none, words)
   built
 }
 
 // Adds the menu's pages, and then those of the menus below it. `parent` is the screen that offers
 // this menu.
-fn add_menu(edit built: Pack, menu: Menu, parent: Size?, words: Translation) {
+fn add_menu(edit built: Pack, menu: Menu, plan: Plan, parent: Size?, words: Translation) {
   claim built.language == old built.language and built.screen_bytes == old built.screen_bytes
 
-  cuts = cut_menu(menu, built.screen_bytes, parent is not none, words)
+  cuts = plan.cuts
   first = built.screens.size
   page_count = cuts.size - 1
   built.screens.grow_by(page_count, Screen { title: words.title(menu.name), choices: [] })
@@ -30,12 +42,13 @@ fn add_menu(edit built: Pack, menu: Menu, parent: Size?, words: Translation) {
   for page in 0..page_count {
     here = first + page
     var choices = List<Choice>()
-    for item in menu.items[cuts[page]..cuts[page + 1]] {
+    for at in cuts[page]..cuts[page + 1] {
+      item = menu.items[at]
       jump: Jump = match item.target {
         :action(name) => :action(name)
         :menu(inner) => {
           inner_first = built.screens.size
-          add_menu(edit built, inner, here, words)
+          add_menu(edit built, inner, plan.below[at], here, words)
           :screen(inner_first)
         }
       }
@@ -58,9 +71,9 @@ fn add_menu(edit built: Pack, menu: Menu, parent: Size?, words: Translation) {
 
 fn line_size(key: Str, label: Template) -> Size { longest_size(pack.line(key, label)) }
 
-fn cut_menu(menu: Menu, limit: ByteLimit, has_parent: Bool, words: Translation) -> List<Size> {
+fn measure_menu(menu: Menu, tree: Tree, has_parent: Bool, words: Translation) -> Outline {
   frame = Frame {
-    limit,
+    limit: tree.screen_bytes,
     title: longest_size(words.title(menu.name)),
     more: line_size(more_key, words.more),
     back: line_size(back_key, words.back),
@@ -72,13 +85,24 @@ fn cut_menu(menu: Menu, limit: ByteLimit, has_parent: Bool, words: Translation) 
     page: item.pinned?.page,
   })
 
-  if split.cuts(lines, frame) is some(cuts) { return cuts }
+  unsteered = split.cuts(lines, frame) else fail refusal(menu, lines, frame)
+  entries = menu.items.map(item => Entry {
+    key: item.key,
+    target: match item.target {
+      :action(name) => :action(name)
+      :menu(inner) => :menu(measure_menu(inner, tree, true, words))
+    },
+  })
 
+  Outline(entries, lines, frame, unsteered)
+}
+
+fn refusal(menu: Menu, lines: [Line], frame: Frame) -> NoLayout {
   unpinned = lines.map(line => Line { bytes: line.bytes })
-  if split.cuts(unpinned, frame) is none { fail too_long(menu, lines, frame) }
+  if split.cuts(unpinned, frame) is none { return too_long(menu, lines, frame) }
 
   pins = menu.items.filter_map(item => item.pinned.map(pinned => copy pinned.by)).join(", ")
-  fail NoLayout {
+  NoLayout {
     reason: "menu {menu.name} can't be split to fit {frame.limit} bytes and keep its pins: {pins}",
   }
 }

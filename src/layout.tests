@@ -1,3 +1,5 @@
+import ./helpers { packed }
+import ./template { ByteLimit }
 import ./walker { Walker }
 
 const menu_file: [u8] = embed "../example/menu.json"
@@ -5,9 +7,10 @@ const french: [u8] = embed "../example/translations/fr.json"
 
 const example_pins = `"1": "balance", "3*2": "pay_water", "3*98*4": "pay_television"`
 
-fn french_pack(screen_bytes: ByteLimit, pins: Str = "") -> Pack {
+fn french_pack(screen_bytes: ByteLimit, pins: Str = "", known: [Route] = []) -> Pack {
   tree = Tree { ..menus.parse(menu_file.replace(example_pins, pins)), screen_bytes }
-  lay_out(tree, "fr", translations.parse(french, tree))
+  words = translations.parse(french, tree)
+  lay_out(tree, "fr", words, measure(tree, words), known)
 }
 
 test "long menus are split, and their choices keep their keys" {
@@ -61,4 +64,40 @@ test "pins that no split can keep are named" {
   expect french_pack(999, `"98*1": "balance"`) fails NoLayout {
     reason: "menu home can't be split to fit 999 bytes and keep its pins: 98*1",
   }
+}
+
+// The jumps of the French pack that replaces these screens.
+fn steered(previous: Str, screen_bytes: ByteLimit = 999, pins: Str = "") -> Text {
+  known = Walker.routes(packed(previous).encode())
+  french_pack(screen_bytes, pins, known).screens.map(jumps).join(", ")
+}
+
+test "moving a menu costs each route below it that could have been kept" {
+  home = "1=balance 98>1 5=buy_airtime 6=change_pin, 3>2, 1=pay_electricity 2=pay_water"
+  expect steered("{home} 3=pay_school") == "1 2 98>1, 3>2 5 6 0>0, 1 2 3 4 5 6 0>1"
+
+  // A third route that can't be kept anyway leaves a tie, and then the first screen is filled.
+  expect steered(home + each("", " 3=pay_rent", " 7=pay_school", " 98>3, 98>4, 98>5, 3=pay_school"))
+    == "1 2 3>1 5 6, 1 2 3 4 5 6 0>0"
+}
+
+test "a route that presses 0 doesn't steer" {
+  expect steered(each("0>1, 6=change_pin", "3>1, 0>2, 98>3, 6=change_pin"))
+    == "1 2 3>1 5 6, 1 2 3 4 5 6 0>0"
+}
+
+test "a menu is steered only by the routes that still reach it" {
+  previous = "3>1 98>3, 98>2, 2=pay_water, 3>4, 98>5, 5=pay_insurance 6=pay_rent"
+  expect steered(previous) == "1 2 98>1, 3>2 5 6 0>0, 1 2 3 4 98>3 0>1, 5 6 0>2"
+  expect steered(previous, pins: `"5": "buy_airtime"`) == "1 2 3>1 5 6, 1 98>2 0>0, 2 3 4 5 6 0>1"
+}
+
+test "a menu is settled before the menus below it" {
+  expect steered("3>1 98>3, 98>2, 2=pay_water, 3>4, 6=pay_rent")
+    == "1 2 3>1 5 6, 1 98>2 0>0, 2 3 4 5 6 0>1"
+}
+
+test "routes that don't fit are given up, and cause no refusal" {
+  expect steered("1=balance 2=send_money 5=buy_airtime 6=change_pin", 67)
+    == french_pack(67).screens.map(jumps).join(", ")
 }

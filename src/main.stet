@@ -14,7 +14,7 @@ import ./pack { Pack }
 import ./rehearsal
 import ./rules { Approved }
 import ./translations
-import ./walker { Survey, Walker }
+import ./walker { Route, Survey, Walker }
 
 // Only `save` writes files, and it takes only packs that have been approved.
 claim never uses files except [files.read, save]
@@ -49,13 +49,14 @@ fn read(path: Path) -> List<u8> {
   io.read(path) catch e { fail Failure.unreadable("{e}") }
 }
 
-fn build(tree: Tree, language: Name, folder: Path) -> Approved {
+// Returns the language's pack, and the survey of the previous one that steered it.
+fn build(tree: Tree, language: Name, folder: Path, previous: [u8]?) -> (Approved, Survey?) {
   claim if succeeds {
-    result.pack.language == language and identical(result.tree, tree)
+    result.0.pack.language == language and identical(result.0.tree, tree)
   }
 
   claim if succeeds {
-    last translations.parse returned words and identical(result.words, words)
+    last translations.parse returned words and identical(result.0.words, words)
   }
 
   source = read("{folder}/{language}.json")
@@ -63,11 +64,12 @@ fn build(tree: Tree, language: Name, folder: Path) -> Approved {
     fail Failure.refused("{language}: {e.reason}")
   }
 
-  candidate = layout.lay_out(tree, language, words) catch e {
-    fail Failure.refused("{language}: {e.reason}")
-  }
+  outline = layout.measure(tree, words) catch e { fail Failure.refused("{language}: {e.reason}") }
 
-  rehearsal.rehearse(candidate, tree, words)
+  survey = previous.map(old_bytes => survey_previous(language, old_bytes))
+  known: [Route] = if survey is some(found) { found.routes } else { [] }
+  candidate = layout.lay_out(tree, language, words, outline, known)
+  (rehearsal.rehearse(candidate, tree, words), survey)
 }
 
 // Each language's pack in a folder.
@@ -114,14 +116,19 @@ fn lost_refusal(language: Str, lost: [Text]) -> Failure {
 // is a wrong action that the bank hasn't accepted.
 spec fn is_reviewed(built: Pack, previous: [u8], tree: Tree, report: Report) -> Bool {
   any Walker.survey(old_bytes) returned survey {
-    old_bytes == previous and any comparison.compare(before, next) returned found {
-      before == survey
-        and next == built
-        and before.language == built.language
-        and found.keeps_actions(tree.retired)
-        and report.text.contains(found.details(tree.reassigned))
-        and (report.has_wrong_action or found.is_accepted(tree.reassigned.entries))
-    }
+    old_bytes == previous
+      and survey.language == built.language
+      and is_compared(built, survey, tree, report)
+  }
+}
+
+spec fn is_compared(built: Pack, survey: Survey, tree: Tree, report: Report) -> Bool {
+  any comparison.compare(before, next) returned found {
+    before == survey
+      and next == built
+      and found.keeps_actions(tree.retired)
+      and report.text.contains(found.details(tree.reassigned))
+      and (report.has_wrong_action or found.is_accepted(tree.reassigned.entries))
   }
 }
 
@@ -134,12 +141,11 @@ spec fn are_reviewed(packs: [Approved], previous: Map<Text, List<u8>>, report: R
 }
 
 // Compares a pack with the previous one, and returns its part of the report.
-fn review(built: Pack, previous: [u8]?, tree: Tree) -> Report {
-  claim if succeeds and previous is some(old_bytes) { is_reviewed(built, old_bytes, tree, result) }
+fn review(built: Pack, previous: Survey?, tree: Tree) -> Report {
+  claim if succeeds and previous is some(survey) { is_compared(built, survey, tree, result) }
 
   heading = "{built.language}: {built.screens.size.with_noun("screen", "screens")}"
-  old_bytes = previous else return Report { text: "{heading}, no previous pack\n" }
-  survey = survey_previous(built.language, old_bytes)
+  survey = previous else return Report { text: "{heading}, no previous pack\n" }
   found = comparison.compare(survey, built) catch e {
     panic("the walker can't read a new pack: {e.reason}")
   }
@@ -239,8 +245,8 @@ fn prepare(tree: Tree, folder: Path, previous: Map<Text, List<u8>>) -> (List<App
 
   var packs = List<Approved>(), report = Report { text: "" }
   for language in tree.languages {
-    built = build(tree, language, folder)
-    reviewed = review(built.pack, previous.get(language), tree)
+    (built, survey) = build(tree, language, folder, previous.get(language))
+    reviewed = review(built.pack, survey, tree)
     report.text.add(reviewed.text)
     if reviewed.has_wrong_action { report.has_wrong_action = true }
     packs.push(built)

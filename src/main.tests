@@ -93,8 +93,7 @@ test "each language's routes are compared with its own previous pack" with scena
     write_file("words/fr.json", french.replace("Changer le code secret", "Code"))
     expect run_command("{write_new} --previous old").stdout == """
       en: 3 screens, 10 of 10 routes kept
-      fr: 3 screens, 9 of 10 routes kept
-        changed: 98*6 reached change_pin, and now has a wrong key; change_pin is at 6
+      fr: 4 screens, 10 of 10 routes kept
       de: 3 screens, no previous pack
       sw: dropped, with all of its routes
       zu copy: dropped, with all of its routes
@@ -189,7 +188,7 @@ const paged_bills = "1=balance 2=send_money 3>1, 1=pay_power 2=pay_water 98>2 0>
 test "a Back that now leads to another screen is reported" with scenarios {
   with_example(() => {
     write_previous("en", paged_bills)
-    write_menu(`"languages": ["en"], "pins": { "3*98*3": "pay_tv" },` + bills_menu)
+    write_menu(`"languages": ["en"],` + each("", `"pins": { "3*98*3": "pay_tv" },`) + bills_menu)
     expect_report("""
       en: 3 screens, 5 of 5 routes kept
         changed: 3*98*0 went back to the first screen, and now stops at another menu
@@ -201,7 +200,7 @@ test "a Back that now leads to another screen is reported" with scenarios {
 test "nothing is said of the ways back from a screen that's gone" with scenarios {
   with_example(() => {
     write_previous("en", paged_bills)
-    write_menu(`"languages": ["en"],` + bills_menu)
+    write_menu(`"languages": ["en"], "pins": { "3*3": "pay_tv" },` + bills_menu)
     expect_report("""
       en: 2 screens, 4 of 5 routes kept
         changed: 3*98*3 reached pay_tv, and now has a wrong key; pay_tv is at 3*3
@@ -229,6 +228,102 @@ test "changed ways back come between the changed routes and the new ones" with s
         new: 2*9 reaches pay_rent
 
       """)
+  })
+}
+
+// Writes a language's words, for menus named home and bills. `labels` are like "pay_tv=TV".
+fn write_words(language: Str, more: Str, back: Str, home: Str, labels: [Str]) {
+  listed = labels.map(label => "\"{label.replace("=", `": "`)}\"").join(", ")
+  write_file(
+    "words/{language}.json",
+    "\{ \"more\": \"{more}\", \"back\": \"{back}\", \"labels\": \{ {listed} },"
+      + "\"titles\": \{ \"home\": \"{home}\", \"bills\": \"Bills\" } }",
+  )
+}
+
+test "each language is steered by its own previous pack, as far as it fits" with scenarios {
+  with_example(() => {
+    write_previous("en", "1=balance 2=send_money 98>1, 3=buy_airtime 4=change_pin 0>0")
+    write_previous("fr", "1=balance 98>1, 2=send_money 3=buy_airtime 4=change_pin 0>0")
+    write_file(
+      "menu.json",
+      `{ "screen_bytes": 50, "languages": ["en", "fr", "sw"], "choices": [`
+        + `{ "key": "1", "action": "balance" }, { "key": "2", "action": "send_money" },`
+        + `{ "key": "3", "action": "buy_airtime" }, { "key": "4", "action": "change_pin" }] }`,
+    )
+
+    write_words("en", "More", "Back", "Bank", [
+      "balance=Balance", "send_money=Send", "buy_airtime=Airtime", "change_pin=PIN",
+    ])
+
+    write_words("fr", "Suite", "Retour", "Banque", [
+      "balance=Solde",
+      "send_money=Envoyer",
+      "buy_airtime=Recharger",
+      "change_pin=Code secret",
+    ])
+
+    write_words("sw", "Zaidi", "Rudi", "Benki", [
+      "balance=Salio", "send_money=Tuma", "buy_airtime=Muda", "change_pin=Siri",
+    ])
+
+    expect_report("""
+      en: 2 screens, 4 of 4 routes kept
+      fr: 2 screens, 3 of 4 routes kept
+        changed: 98*2 reached send_money, and now has a wrong key; send_money is at 2
+      sw: 1 screen, no previous pack
+
+      """)
+  })
+}
+
+test "a menu stays for the routes below it, and the next run changes nothing" with scenarios {
+  with_example(() => {
+    write_previous(
+      "en",
+      "1=balance 98>1, 2>2 3=buy_airtime 4=change_pin 0>0, 1=pay_power 2=pay_water 3=pay_tv 0>1",
+    )
+
+    write_file(
+      "menu.json",
+      `{ "screen_bytes": 50, "languages": ["en"], "choices": [{ "key": "1", "action": "balance" },`
+        + `{ "key": "2", "menu": "bills", "choices": [{ "key": "1", "action": "pay_power" },`
+        + `{ "key": "2", "action": "pay_water" }, { "key": "3", "action": "pay_tv" }] },`
+        + `{ "key": "3", "action": "buy_airtime" }, { "key": "4", "action": "change_pin" }] }`,
+    )
+
+    write_words("en", "More", "Back", "Bank", [
+      "balance=Balance",
+      "bills=Pay your bills",
+      "pay_power=Power",
+      "pay_water=Water",
+      "pay_tv=TV",
+      "buy_airtime=Buy more airtime",
+      "change_pin=Change PIN",
+    ])
+
+    expect_report("""
+      en: 4 screens, 4 of 6 routes kept
+        changed: 98*3 reached buy_airtime, and now has a wrong key; buy_airtime is at 98*98*3
+        changed: 98*4 reached change_pin, and now has a wrong key; change_pin is at 98*98*4
+
+      """)
+
+    expect run_command("menu.json words --out newer --previous new")
+      == CommandResult { stdout: "en: 4 screens, 6 of 6 routes kept\n" }
+    expect read_file_bytes("newer/en.pack") == read_file_bytes("new/en.pack")
+  })
+}
+
+test "a menu that can't be split is refused before its previous pack is read" with scenarios {
+  with_example(() => {
+    write_file("old/en.pack", "MPK1 and no more")
+    write_menu(`"languages": ["en"], "pins": { "98*1": "balance" },` + bills_menu)
+    expect_failure(
+      "{write_new} --previous old",
+      1,
+      "refused: en: menu home can't be split to fit 120 bytes and keep its pins: 98*1",
+    )
   })
 }
 

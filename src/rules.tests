@@ -9,7 +9,7 @@ const english: [u8] = embed "../example/translations/en.json"
 fn laid_out() -> (Tree, Translation, Pack) {
   tree = menus.parse(menu_file)
   words = translations.parse(english, tree)
-  built = layout.lay_out(tree, "en", words)
+  built = layout.lay_out(tree, "en", words, layout.measure(tree, words), [])
   (tree, words, built)
 }
 

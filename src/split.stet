@@ -29,7 +29,7 @@ spec fn is_page(lines: [Line], frame: Frame, page: Int, start: Int, end: Int) ->
     }
 }
 
-spec fn is_split(lines: [Line], frame: Frame, cuts: [Size]) -> Bool {
+pub spec fn is_split(lines: [Line], frame: Frame, cuts: [Size]) -> Bool {
   cuts.size >= 2
     and cuts[0] == 0
     and cuts[cuts.size - 1] == lines.size
@@ -62,6 +62,9 @@ pub fn cuts(lines: [Line], frame: Frame) -> List<Size>? {
 
   found
 }
+
+// The page that a split puts a line on.
+pub fn page_of(starts: [Size], at: Size) -> Int { starts.count(start => start <= at) - 1 }
 
 // The size of a line's page, if every line has a page to itself.
 pub fn size_alone(lines: [Line], frame: Frame, at: Size) -> Int {
