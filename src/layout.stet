@@ -94,7 +94,7 @@ fn measure_menu(menu: Menu, tree: Tree, has_parent: Bool, words: Translation) ->
     },
   })
 
-  Outline(entries, lines, frame, unsteered)
+  Outline(entries, lines, frame, unsteered, tree.resplit.has(menu.name))
 }
 
 fn refusal(menu: Menu, lines: [Line], frame: Frame) -> NoLayout {

@@ -99,6 +99,18 @@ test "each language's routes are compared with its own previous pack" with scena
       zu copy: dropped, with all of its routes
 
       """
+
+    afresh = `"de"], "retired_languages": ["sw", "zu copy"], "resplit": ["home"]`
+    write_file("menu.json", menu_file.replace(`"sw"]`, afresh))
+    expect run_command("menu.json words --out afresh --previous old").stdout == """
+      en: 3 screens, 10 of 10 routes kept
+      fr: 3 screens, 9 of 10 routes kept
+        changed: 98*6 reached change_pin, and now has a wrong key; change_pin is at 6
+      de: 3 screens, no previous pack
+      sw: dropped, with all of its routes
+      zu copy: dropped, with all of its routes
+
+      """
   })
 }
 
@@ -200,7 +212,8 @@ test "a Back that now leads to another screen is reported" with scenarios {
 test "nothing is said of the ways back from a screen that's gone" with scenarios {
   with_example(() => {
     write_previous("en", paged_bills)
-    write_menu(`"languages": ["en"], "pins": { "3*3": "pay_tv" },` + bills_menu)
+    unsplit = each(`"pins": { "3*3": "pay_tv" },`, `"resplit": ["bills"],`)
+    write_menu(`"languages": ["en"],` + unsplit + bills_menu)
     expect_report("""
       en: 2 screens, 4 of 5 routes kept
         changed: 3*98*3 reached pay_tv, and now has a wrong key; pay_tv is at 3*3
@@ -312,6 +325,27 @@ test "a menu stays for the routes below it, and the next run changes nothing" wi
     expect run_command("menu.json words --out newer --previous new")
       == CommandResult { stdout: "en: 4 screens, 6 of 6 routes kept\n" }
     expect read_file_bytes("newer/en.pack") == read_file_bytes("new/en.pack")
+  })
+}
+
+test "a menu below one that's split afresh still keeps the most routes" with scenarios {
+  with_example(() => {
+    write_previous("en", "1>1 98>3, 1=pay_power 98>2 0>0, 2=pay_water 3=pay_tv 0>1, 2=balance 0>0")
+
+    fields = `"languages": ["en"], "pins": { "1*2": "pay_water" }, "choices": [`
+      + `{ "key": "1", "menu": "bills", "choices": [{ "key": "1", "action": "pay_power" },`
+      + `{ "key": "2", "action": "pay_water" }, { "key": "3", "action": "pay_tv" }] },`
+      + `{ "key": "2", "action": "balance" }]`
+    write_menu(fields + `, "resplit": ["bills", "pay_tv"]`)
+    expect_failure(write_new, 1, `refused: menu.json: resplit names "pay_tv", which isn't a menu`)
+
+    write_menu(fields + `, "resplit": ["home"]`)
+    expect_report("""
+      en: 3 screens, 2 of 4 routes kept
+        changed: 1*98*2 reached pay_water, and now has a wrong key; pay_water is at 1*2
+        changed: 98*2 reached balance, and now has a wrong key; balance is at 2
+
+      """)
   })
 }
 

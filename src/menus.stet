@@ -35,6 +35,7 @@ pub data Tree {
   home: Menu,
   pins: List<Pin>,
   reassigned: Consent,
+  resplit: Set<Text>,            // The names of the menus that the previous packs don't steer.
   retired: Set<Text>,            // Actions of the previous packs that are meant to go.
   retired_languages: Set<Text>,  // Likewise for their languages, which may be any text.
 }
@@ -48,6 +49,7 @@ data TreeJson is Json {
   choices: List<ItemJson>,
   pins: Map<Text, Text> = Map(),
   reassigned: Map<Text, Text> = Map(),
+  resplit: List<Text> = [],
   retired: List<Text> = [],
   retired_languages: List<Text> = [],
 }
@@ -75,6 +77,7 @@ spec fn is_read_from(tree: Tree, given: TreeJson) -> Bool {
     and has_choices(tree.home, given.choices)
     and are_pins(tree.pins, given.pins)
     and are_pins(tree.reassigned.entries, given.reassigned)
+    and every name: Text { tree.resplit.has(name) == given.resplit.has(name) }
     and every action: Text { tree.retired.has(action) == given.retired.has(action) }
     and every language: Text {
       tree.retired_languages.has(language) == given.retired_languages.has(language)
@@ -124,6 +127,11 @@ fn build_tree(given: TreeJson) -> Tree {
     pins.push(pin)
   }
 
+  menu_names = Set.of(home.menu_names())
+  if given.resplit.first_where(name => not menu_names.has(name)) is some(name) {
+    fail BadMenus { reason: "resplit names \"{name}\", which isn't a menu" }
+  }
+
   Tree {
     screen_bytes: given.screen_bytes,
     languages: given.languages,
@@ -131,6 +139,7 @@ fn build_tree(given: TreeJson) -> Tree {
     home,
     pins,
     reassigned: Consent(read_reassigned(given.reassigned)),
+    resplit: Set.of(given.resplit),
     retired: Set.of(given.retired),
     retired_languages,
   }
@@ -235,6 +244,16 @@ pub fn Item.name(self) -> Str {
     :action(name) => name
     :menu(menu) => menu.name
   }
+}
+
+// This menu's name, and those of the menus below it.
+fn Menu.menu_names(self) -> List<Text> {
+  var found: List<Text> = [@name]
+  for item in @items {
+    if item.target is :menu(inner) { found.append(inner.menu_names()) }
+  }
+
+  found
 }
 
 // Whether the action is in this menu, or in one below it.

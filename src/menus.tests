@@ -76,3 +76,11 @@ test "reassigned keys are digits joined by *, and are listed once" {
   expect refusal(`"values"`, reassigning(each(`"2*9": "a", "2*9": "a"`, `"2*9": "a", "2*9": "b"`)))
     == `"reassigned.*, line 4": appears twice`
 }
+
+test "resplit names only menus of the tree" {
+  expect refusal(`"values"`, `"resplit": ["home", "bills", "home"], "values"`) == "accepted"
+
+  name = each("pay_water", "Bills", "3", "", "no such menu")
+  expect refusal(`"values"`, "\"resplit\": [\"bills\", \"{name}\"], \"values\"")
+    == "resplit names \"{name}\", which isn't a menu"
+}

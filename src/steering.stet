@@ -12,6 +12,7 @@ pub type Outline {
   pub readonly lines: List<Line>,
   pub readonly frame: Frame,
   pub readonly unsteered: List<Size>,  // Its cuts if there's no previous pack.
+  pub readonly is_resplit: Bool,       // Whether it gets those cuts anyway.
 }
   claim @entries.size == @lines.size and is_split(@lines, @frame, @unsteered)
 
@@ -23,10 +24,11 @@ pub fn Outline.new(
   take lines: List<Line>,
   frame: Frame,
   take unsteered: List<Size>,
+  is_resplit: Bool,
 ) -> Outline {
   proved require entries.size == lines.size and is_split(lines, frame, unsteered)
 
-  Outline { entries, lines, frame, unsteered }
+  Outline { entries, lines, frame, unsteered, is_resplit }
 }
 
 // A menu's cuts, and a plan for each of its choices. An action's is empty.
@@ -63,7 +65,7 @@ fn steer(menu: Outline, trails: [Trail], from: Int) -> Steered {
     plans[place] = best.plan
   }
 
-  cuts = if trails.is_empty() {
+  cuts = if menu.is_resplit or trails.is_empty() {
     copy menu.unsteered
   } else {
     split.cuts(lines, menu.frame) else panic("routes don't change which splits fit")
