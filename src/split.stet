@@ -5,6 +5,8 @@
 // early, and a long choice may fit only on the last page, which has no More. So this first works
 // out, from the end, which cuts leave a rest that can still be laid out, and what that can keep.
 
+part proofs/split
+
 // The limit, and the bytes of what a page shows besides the menu's own choices.
 pub data Frame { limit: Size, title: Size, more: Size, back: Size, has_parent: Bool }
 
@@ -13,6 +15,10 @@ pub data Frame { limit: Size, title: Size, more: Size, back: Size, has_parent: B
 pub data Line { bytes: Size, page: Size? = none, kept: Map<Int, Size> = Map() }
 
 pub fn Line.kept_on(self, page: Int) -> Size { @kept.get(page) else 0 }
+
+pub spec fn Line.worth(self, page: Int) -> Int {
+  if Int.min_value() <= page <= Int.max_value() { @kept.get(page) else 0 } else { 0 }
+}
 
 spec fn bytes_of(lines: [Line], start: Int, end: Int) -> Int {
   if 0 <= start <= end <= lines.size { lines[start..end].sum(line => line.bytes) } else { 0 }
@@ -36,6 +42,26 @@ pub spec fn is_split(lines: [Line], frame: Frame, cuts: [Size]) -> Bool {
     and every page in 0..cuts.size - 1 { is_page(lines, frame, page, cuts[page], cuts[page + 1]) }
 }
 
+// The routes that a split keeps with the lines from `start` on.
+pub spec fn kept_by(lines: [Line], cuts: [Size], start: Int) -> Int {
+  if not 0 <= start <= lines.size { return 0 }
+  range_list(start, lines.size).sum(at => lines[at].worth(page_at(cuts, at)))
+}
+
+pub spec fn page_at(cuts: [Size], at: Int) -> Int { cuts.count(cut => cut <= at) - 1 }
+
+pub spec fn is_no_better(lines: [Line], cuts: [Size], other: [Size]) -> Bool {
+  kept_by(lines, cuts, 0) <= kept_by(lines, other, 0)
+    and if is_fuller(cuts, other) { kept_by(lines, cuts, 0) < kept_by(lines, other, 0) }
+}
+
+// Whether the first page that differs is longer in one split than in the other.
+spec fn is_fuller(cuts: [Size], other: [Size]) -> Bool {
+  any page in 1..min(cuts.size, other.size) {
+    cuts[..page] == other[..page] and cuts[page] > other[page]
+  }
+}
+
 // Returns where each page starts, and then where the last one ends. Of the splits that keep the
 // most routes, it's the one whose early pages are the fullest.
 pub fn cuts(lines: [Line], frame: Frame) -> List<Size>? {
@@ -49,22 +75,50 @@ pub fn cuts(lines: [Line], frame: Frame) -> List<Size>? {
     every other: List<Size> { not is_split(lines, frame, other) }
   }
 
+  // No split keeps more routes, and none that keeps as many has fuller early pages.
+  claim if result is some(found) {
+    every other: List<Size> {
+      if is_split(lines, frame, other) { is_no_better(lines, other, found) }
+    }
+  }
+
   most = most_kept(lines, frame)
+  prove every other: List<Size> {
+    if is_split(lines, frame, other) { best_from(lines, frame, 0, 0) >= 0 }
+  } by {
+    keeps_at_most(lines, frame, other, 0)
+  }
+
   if most[0][0] is none { return none }
 
   var found: List<Size> = [0], start: Size = 0
   while start < lines.size {
+    invariant found.size >= 1 and found[0] == 0 and found[found.size - 1] == start
+    invariant start <= lines.size
+    invariant takes_best_ends(lines, frame, found)
+
     best = best_page(lines, frame, most, found.size - 1, start)
       else panic("a page that can be finished has an end")
     start = best.end
     found.push(start)
   }
 
+  prove is_split(lines, frame, found)
+  prove every other: List<Size> {
+    if is_split(lines, frame, other) { is_no_better(lines, other, found) }
+  } by {
+    best_ends_win(lines, frame, found, other)
+  }
+
   found
 }
 
 // The page that a split puts a line on.
-pub fn page_of(starts: [Size], at: Size) -> Int { starts.count(start => start <= at) - 1 }
+pub fn page_of(starts: [Size], at: Size) -> Int {
+  claim result == page_at(starts, at)
+
+  starts.count(start => start <= at) - 1
+}
 
 // The size of a line's page, if every line has a page to itself.
 pub fn size_alone(lines: [Line], frame: Frame, at: Size) -> Int {
@@ -98,14 +152,33 @@ fn first_free_page(lines: [Line]) -> Size {
 type Most = List<List<Int?>>
 
 fn most_kept(lines: [Line], frame: Frame) -> Most {
+  claim is_filled(lines, frame, result, 0)
+
   free_page = first_free_page(lines)
   var most = List.filled(lines.size, List<Int?>())
   for start in reverse 0..lines.size {
-    row = List.filled_by(free_page + 1, page => best_page(lines, frame, most, page, start)?.kept)
-    most[start] = row
+    invariant most.size == lines.size and is_filled(lines, frame, most, start)
+
+    most[start] = most_from(lines, frame, most, start, free_page)
   }
 
   most
+}
+
+fn most_from(lines: [Line], frame: Frame, most: Most, start: Size, free_page: Size) -> List<Int?> {
+  proved require start < lines.size and is_free(lines, free_page)
+  proved require is_filled(lines, frame, most, start + 1)
+  claim is_row(lines, frame, result, start)
+
+  var row = List<Int?>()
+  for page in 0..free_page + 1 {
+    invariant row.size == page
+    invariant every done in 0..page { stands_for(row[done], best_from(lines, frame, done, start)) }
+
+    row.push(best_page(lines, frame, most, page, start)?.kept)
+  }
+
+  row
 }
 
 // Where a page ends, and the most routes that it and the pages after it then keep.
@@ -113,8 +186,10 @@ data Page { end: Size, kept: Int }
 
 // Of the ends that leave a rest that can be laid out, finds the furthest that keeps the most.
 fn best_page(lines: [Line], frame: Frame, most: Most, page: Size, start: Size) -> Page? {
-  require start <= lines.size
-  claim if result is some(best) { is_page(lines, frame, page, start, best.end) }
+  require start < lines.size
+  proved require is_filled(lines, frame, most, start + 1)
+  claim stands_for(result?.kept, best_from(lines, frame, page, start))
+  claim if result is some(best) { is_best_end(lines, frame, page, start, best.end) }
 
   fixed = frame.title + if page > 0 or frame.has_parent { frame.back } else { 0 }
   var size = fixed, kept = 0, best: Page? = none
@@ -123,6 +198,9 @@ fn best_page(lines: [Line], frame: Frame, most: Most, page: Size, start: Size) -
     invariant every shown in start..at {
       if lines[shown].page is some(pinned) { pinned == page }
     }
+
+    invariant kept == kept_on_page(lines, page, start, at)
+    invariant is_best_so_far(lines, frame, page, start, at, best)
 
     size += lines[at].bytes
     if size > frame.limit or (lines[at].page is some(pinned) and pinned != page) { break }
@@ -137,10 +215,21 @@ fn best_page(lines: [Line], frame: Frame, most: Most, page: Size, start: Size) -
       none
     }
 
+    proof reads_table(lines, frame, most, page + 1, end)
+    prove is_page(lines, frame, page, start, end)
+      == (end == lines.size or size + frame.more <= frame.limit)
+    prove if rest is some(later) {
+      later >= 0 and best_via(lines, frame, page, start, end) == kept + later
+    } else {
+      best_via(lines, frame, page, start, end) == -1
+    }
+
     if rest is some(later) and not (best is some(other) and other.kept > kept + later) {
       best = Page { end, kept: kept + later }
     }
   }
 
+  prove is_best_so_far(lines, frame, page, start, lines.size, best)
+  proof is_best_of_all(lines, frame, page, start, best)
   best
 }
