@@ -184,21 +184,34 @@ pub fn Comparison.lost_actions(self, retired: Set<Text>) -> List<Text> {
 
 // Whether the bank has accepted each action that the previous pack's keys now start, and didn't.
 pub spec fn Comparison.is_accepted(self, entries: [Pin]) -> Bool {
-  every action: Text {
-    every route in @previous.routes {
+  opaque
+
+  @are_routes_accepted(entries) and @are_ways_accepted(entries) and @is_help_accepted(entries)
+}
+
+spec fn Comparison.are_routes_accepted(self, entries: [Pin]) -> Bool {
+  every route in @previous.routes {
+    every action: Text {
       if action != route.action and @next.starts(route.keys, action) {
         accepts(entries, route.keys, action)
       }
     }
-      and every way in @previous.ways_back {
-        if @next.place_after(way.screen + [way.key]) == :action(action)
-            and is_diverted(way, @next) {
-          accepts(entries, way.screen + [way.key], action)
-        }
-      }
-      and every keys in @previous.help_screens {
-        if @next.starts(keys, action) { accepts(entries, keys, action) }
-      }
+  }
+}
+
+spec fn Comparison.are_ways_accepted(self, entries: [Pin]) -> Bool {
+  every way in @previous.ways_back {
+    if is_diverted(way, @next) and @next.place_after(way.screen + [way.key]) is :action(action) {
+      accepts(entries, way.screen + [way.key], action)
+    }
+  }
+}
+
+spec fn Comparison.is_help_accepted(self, entries: [Pin]) -> Bool {
+  every keys in @previous.help_screens {
+    every action: Text {
+      if @next.starts(keys, action) { accepts(entries, keys, action) }
+    }
   }
 }
 
@@ -206,9 +219,33 @@ pub spec fn Comparison.is_accepted(self, entries: [Pin]) -> Bool {
 pub fn Comparison.has_wrong_action(self, given: Consent) -> Bool {
   claim result == not @is_accepted(given.entries)
 
+  prove every route in @previous.routes {
+    every action: Text {
+      if action != route.action and @next.starts(route.keys, action) {
+        any change in @changes { change.route == route and change.ending == :action(action) }
+      }
+    }
+  } by {
+    route_has_change(self, route, action)
+  }
+
   @changes.any(change => change.is_wrong(given))
     or @detours.any(detour => detour.is_wrong(given))
     or @takeovers.any(takeover => not given.covers(takeover.keys, takeover.action))
+}
+
+proof fn route_has_change(found: Comparison, route: Route, action: Text) {
+  require found.previous.routes.has(route) and action != route.action
+  require found.next.starts(route.keys, action)
+  claim any change in found.changes { change.route == route and change.ending == :action(action) }
+
+  prove route.keys[..route.keys.size] == route.keys
+  prove if found.next.leads_to(route.keys, route.action) {
+    found.next.starts(route.keys, route.action)
+  }
+
+  prove found.next.walk(route.keys) == :action(action)
+  prove not found.next.leads_to(route.keys, route.action)
 }
 
 fn Change.is_wrong(self, given: Consent) -> Bool {

@@ -3,6 +3,8 @@ import ./menus { Pin }
 
 // Whether an entry names this action, and has these keys or the first few of them.
 pub spec fn accepts(entries: [Pin], keys: [Text], action: Text) -> Bool {
+  opaque
+
   any entry in entries {
     entry.action == action
       and entry.keys.size <= keys.size

@@ -153,10 +153,11 @@ fn review(built: Pack, previous: Survey?, tree: Tree) -> Report {
   lost = found.lost_actions(tree.retired)
   if not lost.is_empty() { fail lost_refusal(built.language, lost) }
 
-  Report {
-    text: "{heading}, {found.summary()}\n{found.details(tree.reassigned)}",
-    has_wrong_action: found.has_wrong_action(tree.reassigned),
-  }
+  var text = "{heading}, {found.summary()}\n"
+  text.add(found.details(tree.reassigned))
+  prove found.keeps_actions(tree.retired)
+  prove text.contains(found.details(tree.reassigned))
+  Report { text, has_wrong_action: found.has_wrong_action(tree.reassigned) }
 }
 
 fn print_report(report: Str) {
