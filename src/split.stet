@@ -14,18 +14,16 @@ pub data Frame { limit: Size, title: Size, more: Size, back: Size, has_parent: B
 // would keep previous routes, and how many.
 pub data Line { bytes: Size, page: Size? = none, kept: Map<Int, Size> = Map() }
 
-pub fn Line.kept_on(self, page: Int) -> Size { @kept.get(page) else 0 }
-
 pub spec fn Line.worth(self, page: Int) -> Int {
   if Int.min_value() <= page <= Int.max_value() { @kept.get(page) else 0 } else { 0 }
 }
 
-spec fn bytes_of(lines: [Line], start: Int, end: Int) -> Int {
+pub spec fn bytes_of(lines: [Line], start: Int, end: Int) -> Int {
   if 0 <= start <= end <= lines.size { lines[start..end].sum(line => line.bytes) } else { 0 }
 }
 
 // Whether `page` may show the lines from `start` up to `end`.
-spec fn is_page(lines: [Line], frame: Frame, page: Int, start: Int, end: Int) -> Bool {
+pub spec fn is_page(lines: [Line], frame: Frame, page: Int, start: Int, end: Int) -> Bool {
   if not 0 <= start < end <= lines.size { return false }
   back = if page > 0 or frame.has_parent { frame.back } else { 0 }
   more = if end < lines.size { frame.more } else { 0 }
@@ -205,7 +203,7 @@ fn best_page(lines: [Line], frame: Frame, most: Most, page: Size, start: Size) -
     size += lines[at].bytes
     if size > frame.limit or (lines[at].page is some(pinned) and pinned != page) { break }
 
-    kept += lines[at].kept_on(page)
+    kept += lines[at].kept.get(page) else 0
     end = at + 1
     rest: Int? = if end == lines.size {
       0

@@ -2,8 +2,10 @@
 //
 // A route is kept if each of its choices is on the page that its Mores lead to. So each choice is
 // first given, for each page, the most that it and the menus below it would keep there.
+part proofs/steering
+
 import ./pack { more_key }
-import ./split { Frame, Line, is_split, page_of }
+import ./split { Frame, Line, is_split, kept_by, page_at, page_of }
 import ./walker { Route }
 
 // A menu, with the sizes that it has in one language. There's an entry and a line for each choice.
@@ -34,8 +36,60 @@ pub fn Outline.new(
 // A menu's cuts, and a plan for each of its choices. An action's is empty.
 pub data Plan { cuts: List<Size> = [], below: List<Plan> = [] }
 
+// Whether every menu fits and keeps its pins, and each one that's resplit has its unsteered cuts.
+pub spec fn is_allowed(menu: Outline, plan: Plan) -> Bool {
+  is_split(menu.lines, menu.frame, plan.cuts)
+    and (if menu.is_resplit { plan.cuts == menu.unsteered })
+    and plan.below.size == menu.entries.size
+    and every at, entry in menu.entries {
+      if entry.target is :menu(inner) { is_allowed(inner, plan.below[at]) }
+    }
+}
+
+// Whether a customer on this page, who presses the keys from `from` on, starts the action with the
+// last of them. Back doesn't count as a key here.
+pub spec fn reaches(
+  menu: Outline,
+  plan: Plan,
+  page: Int,
+  keys: [Text],
+  from: Int,
+  action: Str,
+) -> Bool {
+  decreases keys.size - from
+
+  key = keys.get(from) else return false
+  if key == more_key { return reaches(menu, plan, page + 1, keys, from + 1, action) }
+  at = menu.entries.find_where(entry => entry.key == key) else return false
+  below = plan.below.get(at) else return false
+  page_at(plan.cuts, at) == page and match menu.entries[at].target {
+    :action(name) => name == action and from + 1 == keys.size
+    :menu(inner) => reaches(inner, below, 0, keys, from + 1, action)
+  }
+}
+
+pub spec fn routes_kept(home: Outline, plan: Plan, routes: [Route]) -> Int {
+  routes.count(route => reaches(home, plan, 0, route.keys, 0, route.action))
+}
+
 pub fn best_plan(home: Outline, routes: [Route]) -> Plan {
-  steer(home, routes.map(route => Trail { keys: route.keys, action: route.action }), 0).plan
+  claim is_allowed(home, result)
+
+  // No other layout that fits, and obeys the pins and resplit, keeps more routes.
+  claim every other: Plan {
+    if is_allowed(home, other) {
+      routes_kept(home, other, routes) <= routes_kept(home, result, routes)
+    }
+  }
+
+  trails = routes.map(route => Trail { keys: route.keys, action: route.action })
+  prove every plan: Plan {
+    routes_kept(home, plan, routes) == kept_in(home, plan, trails, 0)
+  } by {
+    counts_alike(home, plan, routes, trails)
+  }
+
+  steer(home, trails, 0).plan
 }
 
 // A borrowed route, so that no keys are copied at each level of the tree.
@@ -48,21 +102,22 @@ data Steered { plan: Plan, kept: Size }
 
 // The choice that the keys from `from` on make, and the page that they look for it on. No choice
 // has Back's key, so a route that presses it gets no further.
-fn Outline.place_of(self, keys: [Text], from: Int) -> Place? {
+fn Outline.place_of(self, keys: [Text], from: Size) -> Place? {
   rest = try keys.slice(from, keys.size)
   page = try rest.find_where(key => key != more_key)
   Place { at: try @entries.find_where(entry => entry.key == rest[page]), page }
 }
 
 // The first `from` keys of each trail lead to this menu.
-fn steer(menu: Outline, trails: [Trail], from: Int) -> Steered {
-  var lines = menu.lines.map(line => Line { bytes: line.bytes, page: line.page })
-  var plans = Map<Place, Plan>()
-  for wanted, group in trails.group_by(trail => menu.place_of(trail.keys, from)) {
-    place = wanted else continue
-    best = steer_target(menu.entries[place.at].target, group, from + place.page + 1)
-    lines[place.at].kept[place.page] = best.kept
-    plans[place] = best.plan
+fn steer(menu: Outline, trails: [Trail], from: Size) -> Steered {
+  claim is_best(menu, trails, from, result)
+
+  options = steer_choices(menu, trails, from)
+  lines = weigh(menu.lines, options)
+  prove every other: List<Size> {
+    is_split(lines, menu.frame, other) == is_split(menu.lines, menu.frame, other)
+  } by {
+    splits_alike(lines, menu.lines, menu.frame, other)
   }
 
   cuts = if menu.is_resplit or trails.is_empty() {
@@ -71,17 +126,70 @@ fn steer(menu: Outline, trails: [Trail], from: Int) -> Steered {
     split.cuts(lines, menu.frame) else panic("routes don't change which splits fit")
   }
 
+  prove is_best_split(menu, trails, lines, cuts)
   var below = List<Plan>(), kept: Size = 0
   for at, entry in menu.entries {
-    page = page_of(cuts, at)
-    below.push(plans.get(Place { at, page }) else steer_target(entry.target, [], 0).plan)
-    kept += lines[at].kept_on(page)
+    invariant below.size == at
+    invariant kept == range_list(0, at).sum(done => lines[done].worth(page_at(cuts, done)))
+    invariant every done in 0..at {
+      is_chosen(menu, trails, from, lines, cuts, done, below[done])
+    }
+
+    place = Place { at, page: page_of(cuts, at) }
+    chosen = options.get(place) else steer_target(entry.target, [], 0)
+    proof chooses(menu, trails, from, options, lines, cuts, place, chosen)
+    below.push(chosen.plan)
+    kept += chosen.kept
   }
 
-  Steered { plan: Plan { cuts, below }, kept }
+  best = Steered { plan: Plan { cuts, below }, kept }
+  proof best_parts_win(menu, trails, from, options, lines, best)
+  best
 }
 
-fn steer_target(target: Target, trails: [Trail], from: Int) -> Steered {
+// The best that can be done below each choice, for each page that a trail looks for it on.
+fn steer_choices(menu: Outline, trails: [Trail], from: Size) -> Map<Place, Steered> {
+  claim are_options(menu, trails, from, result)
+
+  var options = Map<Place, Steered>()
+  groups = trails.group_by(trail => menu.place_of(trail.keys, from))
+  for wanted, group in groups {
+    invariant every place, best in options { is_option(menu, trails, from, place, best) }
+    invariant every place: Place {
+      if groups.has(place) and not _rest.has(place) { options.has(place) }
+    }
+
+    place = wanted else continue
+    best = steer_target(menu.entries[place.at].target, group, from + place.page + 1)
+    proof group_is_option(menu, trails, from, place, group, best)
+    options[place] = best
+  }
+
+  options
+}
+
+fn weigh(plain: [Line], options: Map<Place, Steered>) -> List<Line> {
+  claim are_weighed(result, plain, options)
+
+  var lines = plain.map(line => Line { bytes: line.bytes, page: line.page })
+  for place, best in options {
+    invariant have_same_sizes(lines, plain)
+    invariant every other: Place {
+      if other.at < lines.size {
+        lines[other.at].kept.get(other.page)
+          == if _rest.has(other) { none } else { options.get(other)?.kept }
+      }
+    }
+
+    lines[place.at].kept[place.page] = best.kept
+  }
+
+  lines
+}
+
+fn steer_target(target: Target, trails: [Trail], from: Size) -> Steered {
+  claim is_best_below(target, trails, from, result)
+
   match target {
     :menu(inner) => steer(inner, trails, from)
     :action(name) => Steered {
