@@ -13,6 +13,7 @@ sys.dont_write_bytecode = True
 sys.path.insert(0, str(Path(__file__).resolve().parent.parent / "legacy"))
 
 import pack_format
+from menu_walker import Walker
 
 LANGUAGES = ["aa", "bb"]
 
@@ -40,10 +41,12 @@ def last_action(choices):
     return last_action(choices[-1]["choices"]) if "menu" in choices[-1] else choices[-1]
 
 
-def build(choices, pins, *options, retired=(), reassigned=()):
+def build(
+    choices, pins, *options, retired=(), reassigned=(), label="A label of some size"
+):
     menu = {"screen_bytes": 160, "languages": LANGUAGES, "pins": pins, "choices": choices}
     Path("menu.json").write_text(json.dumps({**menu, "retired": retired, "reassigned": dict(reassigned)}))
-    texts = {name: "A label of some size" for name in ["home", *names(choices)]}
+    texts = {name: label for name in ["home", *names(choices)]}
     for language in LANGUAGES:
         words = {"more": "More", "back": "Back", "titles": texts, "labels": texts}
         Path(f"{language}.json").write_text(json.dumps(words))
@@ -107,6 +110,20 @@ def run(case, choices, pins, routes, last_keys):
 # Five choices fit on a screen, beside More and Back.
 bushy_keys = "98*" * 3 + "119*" + "98*" * 5 + "129*" + "98*" * 7 + "139"
 run("bushy", nested("m", [20, 30, 40]), {"100*100*98*103": "m_0_0_3"}, 24_000, bushy_keys)
+
+# Shorter labels would fit on far fewer screens, but every route is kept.
+choices = nested("m", [20, 30, 40])
+options = ["--previous", "bushy", "--out"]
+expect_report(build(choices, {}, *options, "shorter", label="A"), 24_000, 24_000, [])
+
+# Renaming every action needs an entry for each route.
+known = Walker(Path("bushy/aa.pack").read_bytes()).routes()
+renamed = json.loads(json.dumps(choices).replace('"action": "', '"action": "new_'))
+consent = {"*".join(keys): f"new_{action}" for keys, action in known}
+retired = [action for _, action in known]
+pins = {"100*100*98*103": "new_m_0_0_3"}
+accepted = build(renamed, pins, *options, "renamed", retired=retired, reassigned=consent)
+assert accepted.returncode == 0 and accepted.stdout.count("  accepted: ") == 48_000, accepted.stderr
 
 long_keys = "98*" * 600 + "2099"
 run("long", actions("a", 2_000), {long_keys: "a_1999"}, 2_000, long_keys)
