@@ -239,13 +239,11 @@ proof fn route_has_change(found: Comparison, route: Route, action: Text) {
   require found.next.starts(route.keys, action)
   claim any change in found.changes { change.route == route and change.ending == :action(action) }
 
-  prove route.keys[..route.keys.size] == route.keys
   prove if found.next.leads_to(route.keys, route.action) {
     found.next.starts(route.keys, route.action)
   }
 
   prove found.next.walk(route.keys) == :action(action)
-  prove not found.next.leads_to(route.keys, route.action)
 }
 
 fn Change.is_wrong(self, given: Consent) -> Bool {

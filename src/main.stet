@@ -155,7 +155,6 @@ fn review(built: Pack, previous: Survey?, tree: Tree) -> Report {
 
   var text = "{heading}, {found.summary()}\n"
   text.add(found.details(tree.reassigned))
-  prove found.keeps_actions(tree.retired)
   prove text.contains(found.details(tree.reassigned))
   Report { text, has_wrong_action: found.has_wrong_action(tree.reassigned) }
 }

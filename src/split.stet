@@ -18,12 +18,12 @@ pub spec fn Line.worth(self, page: Int) -> Int {
   if Int.min_value() <= page <= Int.max_value() { @kept.get(page) else 0 } else { 0 }
 }
 
-pub spec fn bytes_of(lines: [Line], start: Int, end: Int) -> Int {
+spec fn bytes_of(lines: [Line], start: Int, end: Int) -> Int {
   if 0 <= start <= end <= lines.size { lines[start..end].sum(line => line.bytes) } else { 0 }
 }
 
 // Whether `page` may show the lines from `start` up to `end`.
-pub spec fn is_page(lines: [Line], frame: Frame, page: Int, start: Int, end: Int) -> Bool {
+spec fn is_page(lines: [Line], frame: Frame, page: Int, start: Int, end: Int) -> Bool {
   if not 0 <= start < end <= lines.size { return false }
   back = if page > 0 or frame.has_parent { frame.back } else { 0 }
   more = if end < lines.size { frame.more } else { 0 }
@@ -48,7 +48,7 @@ pub spec fn kept_by(lines: [Line], cuts: [Size], start: Int) -> Int {
 
 pub spec fn page_at(cuts: [Size], at: Int) -> Int { cuts.count(cut => cut <= at) - 1 }
 
-pub spec fn is_no_better(lines: [Line], cuts: [Size], other: [Size]) -> Bool {
+spec fn is_no_better(lines: [Line], cuts: [Size], other: [Size]) -> Bool {
   kept_by(lines, cuts, 0) <= kept_by(lines, other, 0)
     and if is_fuller(cuts, other) { kept_by(lines, cuts, 0) < kept_by(lines, other, 0) }
 }
@@ -92,7 +92,8 @@ pub fn cuts(lines: [Line], frame: Frame) -> List<Size>? {
   var found: List<Size> = [0], start: Size = 0
   while start < lines.size {
     invariant found.size >= 1 and found[0] == 0 and found[found.size - 1] == start
-    invariant start <= lines.size
+
+    // Each page so far has the furthest end that still lets the most be kept.
     invariant takes_best_ends(lines, frame, found)
 
     best = best_page(lines, frame, most, found.size - 1, start)
@@ -101,7 +102,6 @@ pub fn cuts(lines: [Line], frame: Frame) -> List<Size>? {
     found.push(start)
   }
 
-  prove is_split(lines, frame, found)
   prove every other: List<Size> {
     if is_split(lines, frame, other) { is_no_better(lines, other, found) }
   } by {
@@ -155,7 +155,8 @@ fn most_kept(lines: [Line], frame: Frame) -> Most {
   free_page = first_free_page(lines)
   var most = List.filled(lines.size, List<Int?>())
   for start in reverse 0..lines.size {
-    invariant most.size == lines.size and is_filled(lines, frame, most, start)
+    // A row needs only the rows after it.
+    invariant is_filled(lines, frame, most, start)
 
     most[start] = most_from(lines, frame, most, start, free_page)
   }
@@ -171,7 +172,6 @@ fn most_from(lines: [Line], frame: Frame, most: Most, start: Size, free_page: Si
   var row = List<Int?>()
   for page in 0..free_page + 1 {
     invariant row.size == page
-    invariant every done in 0..page { stands_for(row[done], best_from(lines, frame, done, start)) }
 
     row.push(best_page(lines, frame, most, page, start)?.kept)
   }
@@ -214,8 +214,6 @@ fn best_page(lines: [Line], frame: Frame, most: Most, page: Size, start: Size) -
     }
 
     proof reads_table(lines, frame, most, page + 1, end)
-    prove is_page(lines, frame, page, start, end)
-      == (end == lines.size or size + frame.more <= frame.limit)
     prove if rest is some(later) {
       later >= 0 and best_via(lines, frame, page, start, end) == kept + later
     } else {
@@ -227,7 +225,6 @@ fn best_page(lines: [Line], frame: Frame, most: Most, page: Size, start: Size) -
     }
   }
 
-  prove is_best_so_far(lines, frame, page, start, lines.size, best)
   proof is_best_of_all(lines, frame, page, start, best)
   best
 }

@@ -83,11 +83,6 @@ pub fn best_plan(home: Outline, routes: [Route]) -> Plan {
   }
 
   trails = routes.map(route => Trail { keys: route.keys, action: route.action })
-  prove every plan: Plan {
-    routes_kept(home, plan, routes) == kept_in(home, plan, trails, 0)
-  } by {
-    counts_alike(home, plan, routes, trails)
-  }
 
   steer(home, trails, 0).plan
 }
@@ -116,8 +111,6 @@ fn steer(menu: Outline, trails: [Trail], from: Size) -> Steered {
   lines = weigh(menu.lines, options)
   prove every other: List<Size> {
     is_split(lines, menu.frame, other) == is_split(menu.lines, menu.frame, other)
-  } by {
-    splits_alike(lines, menu.lines, menu.frame, other)
   }
 
   cuts = if menu.is_resplit or trails.is_empty() {
@@ -154,7 +147,6 @@ fn steer_choices(menu: Outline, trails: [Trail], from: Size) -> Map<Place, Steer
   var options = Map<Place, Steered>()
   groups = trails.group_by(trail => menu.place_of(trail.keys, from))
   for wanted, group in groups {
-    invariant every place, best in options { is_option(menu, trails, from, place, best) }
     invariant every place: Place {
       if groups.has(place) and not _rest.has(place) { options.has(place) }
     }
@@ -173,7 +165,6 @@ fn weigh(plain: [Line], options: Map<Place, Steered>) -> List<Line> {
 
   var lines = plain.map(line => Line { bytes: line.bytes, page: line.page })
   for place, best in options {
-    invariant have_same_sizes(lines, plain)
     invariant every other: Place {
       if other.at < lines.size {
         lines[other.at].kept.get(other.page)

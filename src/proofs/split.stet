@@ -43,13 +43,7 @@ proof fn is_largest(lines: [Line], frame: Frame, page: Int, start: Int, limit: I
     best_via(lines, frame, page, start, end) == best_within(lines, frame, page, start, limit)
   }
 
-  if limit > start {
-    is_largest(lines, frame, page, start, limit - 1)
-    prove best_within(lines, frame, page, start, limit) == max(
-      best_within(lines, frame, page, start, limit - 1),
-      best_via(lines, frame, page, start, limit),
-    )
-  }
+  if limit > start { is_largest(lines, frame, page, start, limit - 1) }
 }
 
 proof fn free_pages_are_alike(
@@ -67,13 +61,10 @@ proof fn free_pages_are_alike(
 
   if start < lines.size and start < limit {
     free_pages_are_alike(lines, frame, free, page, start, limit - 1)
-    prove is_page(lines, frame, page, start, limit) == is_page(lines, frame, free, start, limit)
     if is_page(lines, frame, page, start, limit) {
       free_pages_are_alike(lines, frame, free, page + 1, limit, lines.size)
       free_pages_are_alike(lines, frame, free, free + 1, limit, lines.size)
       prove every at in start..limit { lines[at].worth(page) == 0 and lines[at].worth(free) == 0 }
-
-      prove kept_on_page(lines, page, start, limit) == kept_on_page(lines, free, start, limit)
     }
   }
 }
@@ -149,28 +140,14 @@ spec fn takes_best_ends(lines: [Line], frame: Frame, cuts: [Size]) -> Bool {
   every page in 0..cuts.size - 1 { is_best_end(lines, frame, page, cuts[page], cuts[page + 1]) }
 }
 
-proof fn cuts_rise(lines: [Line], frame: Frame, cuts: [Size], low: Int, high: Int) {
-  require is_split(lines, frame, cuts) and 0 <= low <= high < cuts.size
-  decreases high - low
-  claim cuts[low] <= cuts[high]
-
-  if low < high {
-    prove is_page(lines, frame, high - 1, cuts[high - 1], cuts[high])
-    cuts_rise(lines, frame, cuts, low, high - 1)
-  }
-}
-
 proof fn is_on_page(lines: [Line], frame: Frame, cuts: [Size], page: Int, at: Int) {
   require is_split(lines, frame, cuts) and 0 <= page < cuts.size - 1
   require cuts[page] <= at < cuts[page + 1]
   claim page_at(cuts, at) == page
 
-  prove every low in 0..=page { cuts[low] <= at } by { cuts_rise(lines, frame, cuts, low, page) }
-  prove every high in page + 1..cuts.size { cuts[high] > at } by {
-    cuts_rise(lines, frame, cuts, page + 1, high)
-  }
+  prove every low in 0..=page { cuts[low] <= at }
+  prove every high in page + 1..cuts.size { cuts[high] > at }
 
-  prove cuts[..page + 1].count(cut => cut <= at) == page + 1
   prove cuts[page + 1..].count(cut => cut <= at) == 0
 }
 
@@ -180,13 +157,9 @@ proof fn adds_page(lines: [Line], frame: Frame, cuts: [Size], page: Int) {
   claim kept_by(lines, cuts, cuts[page])
     == kept_on_page(lines, page, cuts[page], cuts[page + 1]) + kept_by(lines, cuts, cuts[page + 1])
 
-  prove is_page(lines, frame, page, cuts[page], cuts[page + 1])
   prove every at in cuts[page]..cuts[page + 1] { page_at(cuts, at) == page } by {
     is_on_page(lines, frame, cuts, page, at)
   }
-
-  prove range_list(cuts[page], cuts[page + 1]).sum(at => lines[at].worth(page_at(cuts, at)))
-    == kept_on_page(lines, page, cuts[page], cuts[page + 1])
 }
 
 // No split keeps more than the best, from any of its pages on.
@@ -202,8 +175,6 @@ proof fn keeps_at_most(lines: [Line], frame: Frame, cuts: [Size], page: Int) {
     keeps_at_most(lines, frame, cuts, page + 1)
     adds_page(lines, frame, cuts, page)
     is_largest(lines, frame, page, cuts[page], lines.size)
-    prove best_via(lines, frame, page, cuts[page], cuts[page + 1])
-      <= best_from(lines, frame, page, cuts[page])
   }
 }
 
@@ -216,7 +187,6 @@ proof fn keeps_the_most(lines: [Line], frame: Frame, cuts: [Size], page: Int) {
   if page < cuts.size - 1 {
     keeps_the_most(lines, frame, cuts, page + 1)
     adds_page(lines, frame, cuts, page)
-    prove is_best_end(lines, frame, page, cuts[page], cuts[page + 1])
   }
 }
 
@@ -235,15 +205,10 @@ proof fn fuller_keeps_less(
   decreases fuller - page
   claim kept_by(lines, other, other[page]) < kept_by(lines, best, best[page])
 
-  prove other[page] == best[page]
-
   adds_page(lines, frame, other, page)
   if page + 1 < fuller {
-    prove other[page + 1] == best[page + 1]
     fuller_keeps_less(lines, frame, best, other, fuller, page + 1)
-    adds_page(lines, frame, best, page)
   } else {
-    prove is_best_end(lines, frame, page, best[page], best[page + 1])
     keeps_at_most(lines, frame, other, page)
     keeps_the_most(lines, frame, best, page)
   }

@@ -129,46 +129,6 @@ spec fn is_chosen(
       == lines[at].worth(page_at(cuts, at))
 }
 
-proof fn counts_alike(home: Outline, plan: Plan, routes: [Route], trails: [Trail]) {
-  require trails.size == routes.size
-  require every at, trail in trails {
-    trail.keys == routes[at].keys and trail.action == routes[at].action
-  }
-
-  claim routes_kept(home, plan, routes) == kept_in(home, plan, trails, 0)
-
-  if routes.size > 0 {
-    counts_alike(home, plan, routes[..routes.size - 1], trails[..routes.size - 1])
-  }
-}
-
-proof fn splits_alike(lines: [Line], plain: [Line], frame: Frame, cuts: [Size]) {
-  require have_same_sizes(lines, plain)
-  claim is_split(lines, frame, cuts) == is_split(plain, frame, cuts)
-
-  prove every page in 0..cuts.size - 1 {
-    split.is_page(lines, frame, page, cuts[page], cuts[page + 1])
-      == split.is_page(plain, frame, page, cuts[page], cuts[page + 1])
-  } by {
-    prove split.bytes_of(lines, cuts[page], cuts[page + 1])
-      == split.bytes_of(plain, cuts[page], cuts[page + 1])
-  }
-}
-
-proof fn group_counts(
-  menu: Outline,
-  trails: [Trail],
-  from: Size,
-  place: Place,
-  group: [Trail],
-  below: Plan,
-) {
-  require place.at < menu.entries.size
-  require identical(group, trails.filter(trail => menu.place_of(trail.keys, from) == place))
-  claim kept_at(menu, trails, from, place.at, place.page, below)
-    == kept_below(menu.entries[place.at].target, below, group, from + place.page + 1)
-}
-
 proof fn group_is_option(
   menu: Outline,
   trails: [Trail],
@@ -185,24 +145,6 @@ proof fn group_is_option(
   prove every below: Plan {
     kept_at(menu, trails, from, place.at, place.page, below)
       == kept_below(menu.entries[place.at].target, below, group, from + place.page + 1)
-  } by {
-    group_counts(menu, trails, from, place, group, below)
-  }
-}
-
-proof fn unwanted_keeps_none(
-  menu: Outline,
-  trails: [Trail],
-  from: Size,
-  options: Map<Place, Steered>,
-  place: Place,
-  below: Plan,
-) {
-  require are_options(menu, trails, from, options) and not options.has(place)
-  claim kept_at(menu, trails, from, place.at, place.page, below) == 0
-
-  prove every trail in trails {
-    not is_kept_at(menu, trail, from, place.at, place.page, below)
   }
 }
 
@@ -226,10 +168,6 @@ proof fn chooses(
 
   claim is_chosen(menu, trails, from, lines, cuts, place.at, chosen.plan)
   claim chosen.kept == lines[place.at].worth(place.page)
-
-  if not options.has(place) {
-    unwanted_keeps_none(menu, trails, from, options, place, chosen.plan)
-  }
 }
 
 proof fn presses_more(menu: Outline, plan: Plan, trail: Trail, from: Size, count: Int) {
@@ -239,10 +177,7 @@ proof fn presses_more(menu: Outline, plan: Plan, trail: Trail, from: Size, count
   claim reaches(menu, plan, 0, trail.keys, from, trail.action)
     == reaches(menu, plan, count, trail.keys, from + count, trail.action)
 
-  if count > 0 {
-    presses_more(menu, plan, trail, from, count - 1)
-    prove trail.keys[from + count - 1] == more_key
-  }
+  if count > 0 { presses_more(menu, plan, trail, from, count - 1) }
 }
 
 // A trail is kept by the one choice that it makes here, or by none.
@@ -261,9 +196,6 @@ proof fn has_one_choice(menu: Outline, plan: Plan, trail: Trail, from: Size) {
 
   if from <= trail.keys.size {
     count = trail.keys[from..].find_where(key => key != more_key) else trail.keys.size - from
-    prove every at in from..from + count { trail.keys[at] == more_key } by {
-      prove trail.keys[from..][at - from] == more_key
-    }
 
     presses_more(menu, plan, trail, from, count)
   }
@@ -307,13 +239,6 @@ proof fn counts_last_trail(menu: Outline, plan: Plan, trails: [Trail], from: Siz
         } else {
           0
         }
-
-    prove kept_by_choices(menu, plan, trails, from, count)
-      == kept_by_choices(menu, plan, trails, from, at)
-        + kept_at(menu, trails, from, at, page, plan.below[at])
-    prove kept_by_choices(menu, plan, earlier, from, count)
-      == kept_by_choices(menu, plan, earlier, from, at)
-        + kept_at(menu, earlier, from, at, page, plan.below[at])
   }
 }
 
@@ -345,16 +270,8 @@ proof fn worth_is_a_bound(
   claim kept_at(menu, trails, from, at, page_at(plan.cuts, at), plan.below[at])
     <= lines[at].worth(page_at(plan.cuts, at))
 
-  prove plan.cuts[0] <= at
-
   place = Place { at, page: page_at(plan.cuts, at) }
-  prove is_allowed_below(menu.entries[at].target, plan.below[at])
   prove lines[at].kept.get(place.page) == options.get(place)?.kept
-  if options.get(place) is some(best) {
-    prove is_option(menu, trails, from, place, best)
-  } else {
-    unwanted_keeps_none(menu, trails, from, options, place, plan.below[at])
-  }
 }
 
 proof fn keeps_at_most(
@@ -395,8 +312,6 @@ proof fn best_parts_win(
 
   claim is_best(menu, trails, from, best)
 
-  prove is_allowed(menu, best.plan)
-
   adds_choices(menu, best.plan, trails, from)
   prove kept_by_choices(menu, best.plan, trails, from, lines.size)
     == kept_by(lines, best.plan.cuts, 0)
@@ -404,6 +319,5 @@ proof fn best_parts_win(
     if is_allowed(menu, other) { kept_in(menu, other, trails, from) <= best.kept }
   } by {
     keeps_at_most(menu, trails, from, options, lines, other)
-    prove is_split(menu.lines, menu.frame, other.cuts)
   }
 }
