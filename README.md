@@ -1,6 +1,6 @@
 # Basic phone menu packs
 
-`menupacks` turns a bank's menu tree and its translations into a pack of screens and jumps for each language. It decides where long menus split, adds More (98) and Back (0), and keeps the key sequences that you pin. It replaces the older Python writer in legacy/, where screens were split by hand, and calls the older Python walker to compare routes with the previous packs.
+`menupacks` turns a bank's menu tree and its translations into a pack of screens and jumps for each language. It decides where long menus split, adds More (98) and Back (0), keeps the key sequences that you pin, and keeps as many of the previous routes as it can. It replaces the older Python writer in legacy/, where screens were split by hand, and calls the older Python walker to compare routes with the previous packs.
 
 ## Running it
 Build it with `stet build`, which needs Python 3.11 or later and a C compiler. That writes tmp/main, and tmp/main.foreign, which has to stay beside it. This takes over from a pack that the older writer made:
@@ -19,11 +19,16 @@ It prints what became of the previous routes. A route is the keys that lead to a
     fr: 4 screens, no previous pack
     sw: 3 screens, no previous pack
 
-It also lists each way back that has changed. That's a key which led to its own screen or to one above it, and no longer leads to where that screen's keys do. These don't count as routes, and aren't listed if their own screen is gone. Like changed routes that aren't pinned, they don't refuse the packs.
+It also lists each way back that has changed. That's a key which led to its own screen or to one above it, and no longer leads to where that screen's keys do. These don't count as routes, and aren't listed if their own screen is gone. Last come the help screens, which had no action on or below them, if their keys now start one.
 
       changed: 3*98*0 went back to the first screen, and now stops at another menu
       changed: 2*2*8 went back to 2, and now has a wrong key
       WRONG ACTION: 2*9 went back to the first screen, and now reaches pay_rent
+      WRONG ACTION: 5 opened a screen, and now reaches pay_rent
+
+**A `WRONG ACTION` line refuses the packs,** after the whole report has been printed. Every other refusal comes first, and prints no report. Lines marked `changed` refuse nothing. To accept a wrong action, add its keys and its new action to `reassigned`, as in `{"2*9": "pay_rent"}`. An entry covers, in every language, each line whose keys are its own or begin with them, and now start its action. Keys match whole, so `1` covers `1*3` and not `10`. Such a line is marked `accepted`, and its route still isn't kept. Neither a pin nor retiring an action is consent, and consent retires nothing.
+
+**The previous pack steers the split.** Of the layouts that fit and keep the pins, each language gets the one that keeps the most of its previous routes, leaving out those that press 0. That may take more screens, or split a menu that would fit on one. Of those that keep equally many, it gets the one with the fullest early screens, and a menu is settled before those below it. To split a menu as if there were no previous pack, name it in `resplit`, and take it out again afterwards.
 
 A language that has a previous pack has to be in `languages` or `retired_languages`, or the packs are refused. A retired one gets only the line `sw: dropped, with all of its routes`, and each of its actions has to be in the menu tree or in `retired`. To rename a language, retire the old name and list the new one. **A renamed language's routes and ways back aren't compared,** so pin the routes that matter.
 
@@ -45,6 +50,8 @@ The menu file is JSON, like [example/menu.json](example/menu.json).
 | `choices` | The home menu. Each choice has a `key`, and either an `action`, or a `menu` and its own `choices` |
 | `values` | Optional. The most bytes of each value that a text may insert, as `{name}` does |
 | `pins` | Optional. Key sequences, such as `3*98*4`, and the action that each has to reach |
+| `resplit` | Optional. Menus that the previous packs don't steer, wherever they appear. The first is `home` |
+| `reassigned` | Optional. Key sequences, of digits joined by `*`, and the new action that each may start |
 | `retired` | Optional. Actions of the previous packs that are meant to go |
 | `retired_languages` | Optional. Languages of the previous packs that are meant to go. None may also be in `languages` |
 
@@ -54,18 +61,22 @@ Each language has a file such as [example/translations/en.json](example/translat
 
 ## How sure it is
 **Proved**
-- The tree that packs are checked against has the menu file's limits, languages, choices, pins, and retired actions and languages, all of them and no others. The proof starts from the decoded JSON.
+- The tree that packs are checked against has the menu file's limits, languages, choices, pins, `resplit`, `reassigned`, and retired actions and languages, all of them and no others. The proof starts from the decoded JSON.
 - Packs are saved once, with one for each listed language, and each has passed the checks below against that tree. The only code that writes files adds a file named for each language, and never asks to replace a folder. What goes into those files is only tested.
 - Given the sizes of a menu's lines and the screens that its pins need, the split that's chosen fits and keeps those pins. No split is found only if none exists. Working out those sizes and screens is only tested.
+- Given those, and a list of previous routes, no other choice of splits for the whole tree that fits, keeps the pins and leaves the `resplit` menus as they would be with no previous pack keeps more of the routes that don't press 0. Within one menu, no split that keeps as many has fuller early screens. Handing it the language's routes and the `resplit` menus, settling a menu before those below it, and turning the splits into screens are only tested.
 - No allowed values make a text longer than the size that's counted for it.
 - No label's own words have a line break, of any kind that Unicode has. That doesn't cover the values that are inserted on the phone.
 - With `--previous`, each language whose previous pack was read is compared with it before anything is saved, or is in `retired_languages` and is named in the report as dropped. Either way, the walker found that same language inside the pack. That the bytes come from the previous folder's file of that name is only tested.
 - No pack is written until the whole report has been printed, however the run ends.
-- The report has a line for each previous route whose keys no longer reach its action with the last of them, and no other route counts as changed. The line is marked `WRONG ACTION` if, and only if, those keys now start another action. That it's under its own language's heading is only tested.
-- The report has a line for each previous way back that has changed and whose screen isn't gone, and no other counts as changed. The line is marked `WRONG ACTION` if, and only if, that key now starts an action. Its heading, and the destination that it names, are only tested.
+- The report has a line for each previous route whose keys no longer reach its action with the last of them, and no other route counts as changed. The line is marked `WRONG ACTION` or `accepted` if, and only if, those keys now start another action. That it's under its own language's heading is only tested.
+- The report has a line for each previous way back that has changed and whose screen isn't gone, and no other counts as changed. The line is marked `WRONG ACTION` or `accepted` if, and only if, that key now starts an action. Its heading, and the destination that it names, are only tested.
+- The report has a line for each previous help screen whose keys now start an action, and no other counts as taken over. Its heading, and the action that it names, are only tested.
+- Each of those lines that's about another action is marked `accepted` if an entry of `reassigned` covers it, and otherwise `WRONG ACTION`.
+- No packs are saved if a previous route, a way back whose screen isn't gone, or a help screen's keys would start another action in that language, unless an entry of `reassigned` covers it. That the report is then printed, and that accepted lines refuse nothing, are only tested.
 - No pack is saved that can't reach an action of its previous pack, unless that action is retired. Nor are any saved if a retired language had an action that's neither in the menu tree nor retired.
 
-Those last three start from the walker's lists of the previous pack's routes and ways back, and those lists are only tested. What the walker says of the new pack's routes is checked against the pack on every comparison, and a disagreement stops the program.
+Those last six start from the walker's lists of the previous pack's routes, ways back and help screens, and those lists are only tested. What the walker says of the new pack's routes is checked against the pack on every comparison, and a disagreement stops the program.
 
 **Checked on every pack before it's written** (src/rules.stet, src/wording.stet). It's proved that a pack which passes keeps these rules. A failure here would be a bug, and stops the program.
 - Every screen fits the menu file's limit, whatever values within the file's limits are inserted.
@@ -80,6 +91,7 @@ Those rules are about the pack before it's encoded, so the old walker also plays
 **Only tested**
 - Reading the files, turning each language's file into its titles and labels, encoding packs, and all of the Python.
 - That the written packs show the right words, and that the whole command refuses only what's impossible. test/random_menus.py compares it with a search of every split.
-- That the walker lists every route and way back, that an action is called gone only if it is, and the rest of the report's wording and order. test/random_changes.py predicts the whole report or the refusal, for random changes to packs of the older writer. It also presses every sequence of keys on both packs, and checks that none changes its action without a warning, unless it opens a screen that's gone.
+- That the written packs have the best layout, ties included, and that steering never causes a refusal for lack of room. test/random_steering.py compares them with a search of every layout of the whole tree.
+- That the walker lists every route, way back and help screen, that an action is called gone only if it is, and the rest of the report's wording and order. test/random_changes.py predicts the whole report or the refusal, for random changes to packs of the older writer, and random consent to them. It also presses every sequence of keys on both packs, and checks that none changes its action without a warning, unless it opens a screen that's gone. If that screen's keys now start an action, they or a route through them have to be in the report.
 - That a kill, a power cut, a failing disk or a second run leaves all of the packs or none, and that the previous packs stay as they were.
-- Size: 24,000 actions in two languages, in menus of up to 40 choices, take about 3 seconds. test/large.py also changes one of those actions, and every Back, and checks the report. A single menu's cost grows with the square of its length: measured by hand, 5,000 choices took 1 second and 250 MB, and 24,000 took 16 seconds and 6 GB. In two languages and with `--previous`, those took 3 seconds and 600 MB, and 75 seconds and 13 GB.
+- Size: 24,000 actions in two languages, in menus of up to 40 choices, take about 4 seconds. test/large.py also changes one of those actions, every Back, every label and every action, and checks the report. A single menu's cost grows with the square of its length: measured by hand, in two languages, 5,000 choices took 2 seconds and 300 MB, and 24,000 took 43 seconds and 6 GB. With `--previous`, those took 6 seconds and 600 MB, and 155 seconds and 13 GB. Steering also takes longer the more choices fit on a screen. If `screen_bytes` goes from 160 to 65,535, menus of 40 choices take no longer, but one of 2,000 takes 26 seconds, and one of 5,000 takes over 5 minutes.
