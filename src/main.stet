@@ -310,7 +310,8 @@ fn run(options: Options) {
   if report.has_wrong_action {
     print_report(report.text)
     fail Failure.refused(
-      "the keys marked WRONG ACTION now start another action; if that's meant, list them in reassigned"
+      "the keys marked WRONG ACTION now start another action; "
+        + "if that's meant, list them in reassigned"
     )
   }
 

@@ -45,7 +45,8 @@ def build(
     choices, pins, *options, retired=(), reassigned=(), label="A label of some size"
 ):
     menu = {"screen_bytes": 160, "languages": LANGUAGES, "pins": pins, "choices": choices}
-    Path("menu.json").write_text(json.dumps({**menu, "retired": retired, "reassigned": dict(reassigned)}))
+    menu.update(retired=retired, reassigned=dict(reassigned))
+    Path("menu.json").write_text(json.dumps(menu))
     texts = {name: label for name in ["home", *names(choices)]}
     for language in LANGUAGES:
         words = {"more": "More", "back": "Back", "titles": texts, "labels": texts}

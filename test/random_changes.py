@@ -206,7 +206,8 @@ def check_no_surprises(old, new, report):
                 dialed = "*".join([*pressed, key])
                 assert place == to or keys == keys_to.get(to), f"{dialed} changed, with no warning"
                 if place != to and place in ACTIONS:
-                    assert any(f"{line}*".startswith("*".join([*keys, ""])) for line in warned), dialed
+                    start = "*".join([*keys, ""])
+                    assert any(f"{line}*".startswith(start) for line in warned), dialed
             elif (to, place) not in visited:
                 waiting.append((to, place, [*pressed, key]))
 
@@ -258,7 +259,8 @@ def random_consent(rng, report):
             keys = keys[: rng.randint(1, len(keys))] if rng.random() < 0.3 else keys
             entries.setdefault("*".join(keys), action)
         else:
-            entries.setdefault(*rng.choice([(dialed, "other"), (dialed + "1", action), ("1", action)]))
+            mistakes = [(dialed, "other"), (dialed + "1", action), ("1", action)]
+            entries.setdefault(*rng.choice(mistakes))
     return entries
 
 
@@ -321,7 +323,8 @@ def try_case(rng, folder):
     # If the packs were refused, they can be seen by accepting all that the report warned of.
     out, everything = folder / "new", dict(WRONG_ACTION.findall(run.stdout))
     if everything:
-        out, accepted = folder / "all", run_program(folder, {**menu, "reassigned": everything}, "all")
+        accepted = run_program(folder, {**menu, "reassigned": everything}, "all")
+        out = folder / "all"
 
     expected = ""
     for language in LABELS:

@@ -52,7 +52,7 @@ def random_pins(rng, tree):
 
 
 def old_pack(rng, language, tree):
-    """Splits by hand, so choices may be out of order, missing or on two pages, and More may be 0."""
+    """Choices may be out of order, missing or on two pages, and More may be 0."""
     screens = {}
 
     def add(choices):
@@ -94,7 +94,7 @@ def pages_of(keys, choices):
 
 
 def splits(menu, words, name, choices):
-    """Each way to page one menu that fits and keeps the pins, with the fullest early pages first."""
+    """Each split of one menu that fits and keeps the pins. The fullest early pages come first."""
     pinned = [pages_of(dialed.split("*"), menu["choices"]) for dialed in menu["pins"]]
 
     def is_allowed(number, page, is_last):
@@ -116,7 +116,7 @@ def splits(menu, words, name, choices):
 
 
 def layouts(menu, words, name, choices, keys=()):
-    """Yields each layout as its set of routes. A menu's split changes more slowly than those below."""
+    """Yields each layout as its set of routes. A menu's split varies last, after those below it."""
     for pages in splits(menu, words, name, choices):
         parts = []
         for number, page in enumerate(pages):
