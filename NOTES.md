@@ -1,35 +1,37 @@
 # Notes
 
 ## Open questions about the spec
-- **Should it need consent when a menu's key now starts the menu's only action?** If 1 opened a screen with only "1 Send money", and now starts `send_money` itself, the route `1*1` is marked `changed`, and that refuses nothing. Yet a customer who looked in and went back, with `1*0*2`, now starts `send_money`. The screen had an action, so it doesn't get a help screen's line.
+- **What if a choice has the same key as `main_menu_key`?** The ticket doesn't say. One screen can't show both, or else the action couldn't be reached or the key wouldn't lead to the first screen. So such a choice in a menu below the home menu is refused (exit 1). In the home menu it's kept on the first screen, which has no main menu line, and is refused only if no split can keep it there. A customer who presses that key once too often then makes that choice, so the owner may prefer to refuse it there too.
 
 ## Rules that must always hold
 1. No screen is cut off on my phone, however long my name or my balance is allowed to be.
 2. The pinned keys that I know by heart do the same thing in every language.
 3. I can get to every action, whatever my language.
-4. Back takes me to the screen that I came from.
+4. Back takes me to the screen that I came from. The first screen has no Back, however I got there.
 5. The bank gets a pack for every language or for none, and its previous packs are never touched.
 6. The bank is told of every route that no longer does what it did in the previous pack.
 7. The bank is told of every key that used to go back and now does something else, unless its screen is gone.
 8. No language, and none of its actions, goes unless the bank retires it by name.
-9. No other layout that fits, and obeys the bank's pins and `resplit`, keeps more of the previous routes that don't press 0.
+9. No other layout that fits, and obeys the bank's pins and `resplit`, keeps more of the previous routes that don't press 0 or go by way of the main menu line.
 10. No packs are written in which a previous route starts another action, unless the bank has accepted that by name. The same goes for a way back whose screen isn't gone, and for the keys of a help screen, which is one with no action on or below it.
+11. Wherever a screen shows the main menu line, its key takes me straight to the first screen, in every language.
 
 ## Other rules
 - A choice has the same key on whichever screen it lands, and that key works only on the screen that shows it. So a split can add or remove a More, but never makes a key mean another choice.
 - A key is any digits but 0 and 98. It's text, so `01` and `1` are different keys, and `00` isn't Back. An older pack's keys that aren't digits, such as `#`, can't be kept, and are reported as changed.
-- Back on a later page of a menu goes to the page before. The first screen has no Back.
+- Back on a later page of a menu goes to the page before.
+- `main_menu_key` is text, like any other key, so a number or null is refused. Each language then needs its `main_menu` label, even if its pack has only one screen.
 - A menu is split only between choices, in their order, and each of its screens repeats the title. A title or a label is never shortened or split.
 - Of the layouts that keep the most routes, the one with the fullest early screens is taken, and a menu is settled before those below it. With no previous pack, or in a menu that `resplit` names, early screens are as full as the pins allow.
 - Only routes steer the split. Ways back, help screens and `reassigned` don't, and a route that's lost costs the same whether or not it now starts another action.
 - `resplit` may name a menu twice, and is checked even if there are no previous packs. So is `reassigned`.
 - A pin with More in it splits that menu in every language, even one where it would fit.
-- A pin can't press Back, and has to reach its action with its last key.
+- A pin can't press Back or go by way of the main menu line, and has to reach its action with its last key. It may begin with `main_menu_key`, if that's also a choice of the home menu.
 - An action's name may be any text. A language's or a menu's is ASCII letters, digits, _ and -.
 - An action may be in several places in the tree. Menus and actions with the same name share their words.
 - Every title and label has to be translated and not blank. Spaces, direction marks and other characters that don't show count as blank. Unused translations are ignored.
 - Only a title may have a line break, which is LF, U+0085, U+2028 or U+2029. No text may have another control character, whether it's ASCII or from U+0080 to U+009F, or a brace that isn't part of a value.
-- A previous route is kept if its keys reach the same action with the last of them, even if one of them now means Back.
+- A previous route is kept if its keys reach the same action with the last of them, even if one of them now means Back or the main menu.
 - A screen of the previous pack is gone if its keys no longer lead to a screen. Which menu that screen now shows doesn't matter.
 - A language's report has its changed routes, its changed ways back, its help screens and then its `new:` lines. The first three are each in the previous pack's order of screens and choices.
 - An entry of `reassigned` needn't itself reach its action: `"2": "pay_rent"` accepts a line for `2*9` if `2*9` now starts `pay_rent`.
