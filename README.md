@@ -28,6 +28,8 @@ It also lists each way back that has changed. That's a key which led to its own 
 
 **A `WRONG ACTION` line refuses the packs,** after the whole report has been printed. Every other refusal comes first, and prints no report. Lines marked `changed` refuse nothing. To accept a wrong action, add its keys and its new action to `reassigned`, as in `{"2*9": "pay_rent"}`. An entry covers, in every language, each line whose keys are its own or begin with them, and now start its action. Keys match whole, so `1` covers `1*3` and not `10`. Such a line is marked `accepted`, and its route still isn't kept. Neither a pin nor retiring an action is consent, and consent retires nothing.
 
+It needs no consent if a menu's key now starts that menu's only action. If 1 opened a screen with only "1 Send money", and now starts `send_money` itself, the route `1*1` is marked `changed`. That key led to no other action, and the report tells you of the change.
+
 **The previous pack steers the split.** Of the layouts that fit and keep the pins, each language gets the one that keeps the most of its previous routes, leaving out those that press 0. That may take more screens, or split a menu that would fit on one. Of those that keep equally many, it gets the one with the fullest early screens, and a menu is settled before those below it. To split a menu as if there were no previous pack, name it in `resplit`, and take it out again afterwards.
 
 A language that has a previous pack has to be in `languages` or `retired_languages`, or the packs are refused. A retired one gets only the line `sw: dropped, with all of its routes`, and each of its actions has to be in the menu tree or in `retired`. To rename a language, retire the old name and list the new one. **A renamed language's routes and ways back aren't compared,** so pin the routes that matter.
