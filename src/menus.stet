@@ -32,6 +32,7 @@ pub data Tree {
   screen_bytes: ByteLimit,
   languages: List<Name>,
   values: Map<Text, ByteLimit>,
+  main_menu_key: Key?,  // On every screen but the first, it leads to the first.
   home: Menu,
   pins: List<Pin>,
   reassigned: Consent,
@@ -42,10 +43,11 @@ pub data Tree {
 
 pub data BadMenus { reason: Text }
 
-data TreeJson is Json {
+data TreeJson {
   screen_bytes: ByteLimit,
   languages: List<Name>,
   values: Map<Text, ByteLimit> = Map(),
+  main_menu_key: Key?,
   choices: List<ItemJson>,
   pins: Map<Text, Text> = Map(),
   reassigned: Map<Text, Text> = Map(),
@@ -53,6 +55,8 @@ data TreeJson is Json {
   retired: List<Text> = [],
   retired_languages: List<Text> = [],
 }
+
+TreeJson is Json { null_is_none = false }
 
 data ItemJson is Json { key: Key, action: Text?, menu: Name?, choices: List<ItemJson>? }
 
@@ -74,6 +78,7 @@ spec fn is_read_from(tree: Tree, given: TreeJson) -> Bool {
   tree.screen_bytes == given.screen_bytes
     and tree.languages == given.languages
     and tree.values == given.values
+    and tree.main_menu_key == given.main_menu_key
     and has_choices(tree.home, given.choices)
     and are_pins(tree.pins, given.pins)
     and are_pins(tree.reassigned.entries, given.reassigned)
@@ -123,7 +128,7 @@ fn build_tree(given: TreeJson) -> Tree {
   var home = build_menu("home", given.choices), pins = List<Pin>()
   for dialed, action in given.pins {
     pin = read_pin(dialed, action)
-    home.place_pin(pin, 0)
+    home.place_pin(pin, 0, given.main_menu_key)
     pins.push(pin)
   }
 
@@ -136,6 +141,7 @@ fn build_tree(given: TreeJson) -> Tree {
     screen_bytes: given.screen_bytes,
     languages: given.languages,
     values: given.values,
+    main_menu_key: given.main_menu_key,
     home,
     pins,
     reassigned: Consent(read_reassigned(given.reassigned)),
@@ -192,7 +198,7 @@ fn build_menu(name: Name, choices: [ItemJson]) -> Menu {
 }
 
 // Follows a pin's keys from position `from`, and marks the page that each item on the way needs.
-fn Menu.place_pin(edit self, pin: Pin, from: Size) {
+fn Menu.place_pin(edit self, pin: Pin, from: Size, main_menu_key: Key?) {
   // It changes nothing but those marks.
   claim @name == old @name
   claim every choices: List<ItemJson> {
@@ -206,6 +212,11 @@ fn Menu.place_pin(edit self, pin: Pin, from: Size) {
     fail pin.refusal("presses Back, so pin the direct route instead")
   }
 
+  // A pin's first key is pressed on the first screen, which has no main menu line.
+  if from + page > 0 and key == main_menu_key {
+    fail pin.refusal("presses the main_menu_key, so pin the direct route instead")
+  }
+
   at = @items.find_where(item => item.key == key)
     else fail pin.refusal("presses \"{key}\", which isn't a key of menu {@name}")
   edit item = @items[at]
@@ -216,7 +227,7 @@ fn Menu.place_pin(edit self, pin: Pin, from: Size) {
   item.pinned = Pinned { page, by: pin.keys.join("*") }
   next = from + page + 1
   match edit item.target {
-    :menu(inner) => inner.place_pin(pin, next)
+    :menu(inner) => inner.place_pin(pin, next, main_menu_key)
     :action(name) => {
       if next < pin.keys.size { fail pin.refusal("reaches {name} before its last key") }
       if name != pin.action { fail pin.refusal("reaches {name}, and not {pin.action}") }

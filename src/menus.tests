@@ -84,3 +84,38 @@ test "resplit names only menus of the tree" {
   expect refusal(`"values"`, "\"resplit\": [\"bills\", \"{name}\"], \"values\"")
     == "resplit names \"{name}\", which isn't a menu"
 }
+
+fn with_main_menu_key(value: Str) -> Text { "\"main_menu_key\": {value}, \"pins\": \{" }
+
+const pins_field = `"pins": {`
+
+test "the main menu key is optional, and is digits other than 0 and 98" {
+  expect parse(example).main_menu_key is none
+
+  key = each("00", "9", "098", "980")
+  expect parse(example.replace(pins_field, with_main_menu_key(json.quote(key)))).main_menu_key
+    == key
+}
+
+test "any other main menu key is refused" {
+  key = each("0", "98", "", "#", "9*9", " 9", "-9", "٩")
+  expect refusal(pins_field, with_main_menu_key(json.quote(key)))
+    == `"main_menu_key": must be digits, and not 0 (Back) or 98 (More)`
+}
+
+test "a main menu key that isn't text is refused" {
+  value = each("9", "null", "false", `["9"]`)
+  expect refusal(pins_field, with_main_menu_key(value)).contains("main_menu_key")
+}
+
+test "a pin can't go by way of the main menu line" {
+  (key, pin) = each(("00", "3*00*2"), ("00", "98*00*2"), ("00", "3*98*00*2"), ("2", "98*2"))
+  pinned = with_main_menu_key(json.quote(key)) + "\"{pin}\": \"send_money\","
+  expect refusal(pins_field, pinned)
+    == "pin {pin} presses the main_menu_key, so pin the direct route instead"
+}
+
+test "the first screen has no main menu line for a pin to press" {
+  expect refusal(pins_field, with_main_menu_key(`"00"`) + `"00*1": "balance",`)
+    == `pin 00*1 presses "00", which isn't a key of menu home`
+}
