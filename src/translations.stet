@@ -1,5 +1,5 @@
 // One language's words for the menu tree.
-import json { Json }
+import json { Json, RawJson }
 import unicode
 import ./menus { Menu, Tree }
 import ./template { Piece, Template }
@@ -8,11 +8,13 @@ import ./template { Piece, Template }
 pub type Translation {
   pub readonly more: Template,
   pub readonly back: Template,
+  pub readonly main_menu: Template?,  // It has one if the tree has a main menu key.
   pub readonly titles: Map<Text, Template> = Map(),
   pub readonly labels: Map<Text, Template> = Map(),
 }
   // No label takes a second line, which would look like another choice.
   claim is_one_line(@more) and is_one_line(@back)
+  claim if @main_menu is some(label) { is_one_line(label) }
   claim every _, label in @labels { is_one_line(label) }
 
 // Whether the words are free of all that Unicode breaks a line at: LF, VT, FF, CR, NEL, and the
@@ -30,6 +32,7 @@ pub data BadTranslation { reason: Text }
 data TranslationJson is Json {
   more: Text,
   back: Text,
+  main_menu: RawJson?,  // Without a main menu key, it's ignored whatever it is.
   titles: Map<Text, Text>,
   labels: Map<Text, Text>,
 }
@@ -42,6 +45,7 @@ pub fn parse(source: [u8], tree: Tree) -> Translation {
   var translation = Translation {
     more: read_label(given.more, "the label of More", tree),
     back: read_label(given.back, "the label of Back", tree),
+    main_menu: read_main_menu(given.main_menu, tree),
   }
 
   translation.add_menu(tree.home, given, tree)
@@ -55,6 +59,17 @@ fn Translation.add_menu(edit self, menu: Menu, given: TranslationJson, tree: Tre
     @labels[name] = read_label(given.labels.get(name), "the label of {name}", tree)
     if item.target is :menu(inner) { @add_menu(inner, given, tree) }
   }
+}
+
+fn read_main_menu(given: RawJson?, tree: Tree) -> Template? {
+  if tree.main_menu_key is none { return none }
+
+  subject = "the label main_menu"
+  text = given.map(raw => raw.decode<Text>()) catch _ {
+    fail BadTranslation { reason: "{subject} isn't text" }
+  }
+
+  read_label(text, subject, tree)
 }
 
 fn read_label(text: Str?, subject: Str, tree: Tree) -> Template {

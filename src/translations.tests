@@ -107,3 +107,48 @@ test "an inserted value has to be declared" {
     == `the title of home inserts {nom}, which the menu file doesn't declare`
   expect refusal(`{name}`, `{name`) == "the title of home has an unmatched brace"
 }
+
+// The English, with this JSON as its main menu label.
+fn with_main_menu(label: Str) -> List<u8> {
+  english.replace(`"more"`, "\"main_menu\": {label}, \"more\"")
+}
+
+fn keyed_tree() -> Tree { Tree { ..menus.parse(menu_file), main_menu_key: "00" } }
+
+test "a main menu key needs its label" {
+  expect parse(with_main_menu(`"Start"`), keyed_tree()).main_menu == [:words("Start")]
+  expect parse(english, keyed_tree()) fails BadTranslation {
+    reason: "the label main_menu is missing",
+  }
+
+  expect parse(with_main_menu(each("null", "9", `["Start"]`)), keyed_tree()) fails BadTranslation {
+    reason: "the label main_menu isn't text",
+  }
+}
+
+fn expect_same_rules_as_back(text: Str) {
+  label = json.quote(text)
+  as_back = refusal(`"Back"`, label).replace("of Back", "main_menu")
+  tree = keyed_tree()
+  words = parse(with_main_menu(label), tree) catch e {
+    expect e.reason == as_back
+    return
+  }
+
+  expect as_back == "accepted"
+  expect words.main_menu == parse(english.replace(`"Back"`, label), menus.parse(menu_file)).back
+}
+
+test "the main menu label follows the same rules as Back's" (text: Text) {
+  expect_same_rules_as_back(text)
+}
+
+test "the main menu label is one line that shows, and may insert a declared value" {
+  expect_same_rules_as_back(each("", " \u{200f}", "a\nb", "a\u{2028}", "a\tb"))
+  expect_same_rules_as_back(each(`{name}`, `{nom}`, `{name`))
+}
+
+test "without a main menu key, its label is ignored" {
+  label = each(`"Start"`, `""`, `"a\nb"`, `"{nom}"`, "null", "9")
+  expect parse(with_main_menu(label), menus.parse(menu_file)).main_menu is none
+}
