@@ -80,12 +80,13 @@ fn measure_menu(menu: Menu, tree: Tree, has_parent: Bool, words: Translation) ->
     has_parent,
   }
 
+  // Only the home menu can have a choice with the main menu key, and only on the first screen.
   lines = menu.items.map(item => Line {
     bytes: line_size(item.key, words.label(item.name())),
-    page: item.pinned?.page,
+    page: if item.key == tree.main_menu_key { 0 } else { item.pinned?.page },
   })
 
-  unsteered = split.cuts(lines, frame) else fail refusal(menu, lines, frame)
+  unsteered = split.cuts(lines, frame) else fail refusal(menu, tree, lines, frame)
   entries = menu.items.map(item => Entry {
     key: item.key,
     target: match item.target {
@@ -97,14 +98,18 @@ fn measure_menu(menu: Menu, tree: Tree, has_parent: Bool, words: Translation) ->
   Outline(entries, lines, frame, unsteered, tree.resplit.has(menu.name))
 }
 
-fn refusal(menu: Menu, lines: [Line], frame: Frame) -> NoLayout {
+fn refusal(menu: Menu, tree: Tree, lines: [Line], frame: Frame) -> NoLayout {
   unpinned = lines.map(line => Line { bytes: line.bytes })
   if split.cuts(unpinned, frame) is none { return too_long(menu, lines, frame) }
 
-  pins = menu.items.filter_map(item => item.pinned.map(pinned => copy pinned.by)).join(", ")
-  NoLayout {
-    reason: "menu {menu.name} can't be split to fit {frame.limit} bytes and keep its pins: {pins}",
+  var reason = "menu {menu.name} can't be split to fit {frame.limit} bytes"
+  if menu.items.first_where(item => item.key == tree.main_menu_key) is some(item) {
+    reason.add(" with {item.name()} on the first screen (its key is the main_menu_key)")
   }
+
+  pins = menu.items.filter_map(item => item.pinned.map(pinned => copy pinned.by))
+  if not pins.is_empty() { reason.add(" and keep its pins: {pins.join(", ")}") }
+  NoLayout { reason }
 }
 
 // If each choice fitted on a page of its own, there would be a split. So blame the longest.

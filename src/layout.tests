@@ -101,3 +101,32 @@ test "routes that don't fit are given up, and cause no refusal" {
   expect steered("1=balance 2=send_money 5=buy_airtime 6=change_pin", 67)
     == french_pack(67).screens.map(jumps).join(", ")
 }
+
+// The French pack, with 9 as the main menu key. The home menu's choice `shared` gets that key too.
+fn keyed_pack(screen_bytes: ByteLimit, shared: Str, pins: Str = "", known: [Route] = []) -> Pack {
+  source = menu_file
+    .replace(example_pins, pins)
+    .replace("\n    \{ \"key\": \"{shared}\"", `{ "key": "9"`)
+    .replace(`"values"`, `"main_menu_key": "9", "values"`)
+  tree = Tree { ..menus.parse(source), screen_bytes }
+  words = translations.parse(french.replace(`"more"`, `"main_menu": "Accueil", "more"`), tree)
+  lay_out(tree, "fr", words, measure(tree, words), known)
+}
+
+test "a choice with the main menu key is refused if it can't be on the first screen" {
+  expect keyed_pack(120, "5").press(0, "9") == :action("buy_airtime")
+  expect keyed_pack(120, "6") fails NoLayout {
+    reason: "menu home can't be split to fit 120 bytes "
+      + "with change_pin on the first screen (its key is the main_menu_key)",
+  }
+
+  expect keyed_pack(999, "6", `"98*5": "buy_airtime"`) fails NoLayout {
+    reason: "menu home can't be split to fit 999 bytes "
+      + "with change_pin on the first screen (its key is the main_menu_key) and keep its pins: 98*5",
+  }
+}
+
+test "no previous route steers a choice with the main menu key off the first screen" {
+  known = Walker.routes(packed("98>1, 2=send_money 9=buy_airtime 6=change_pin").encode())
+  expect jumps(keyed_pack(999, "5", known: known).screens[0]) == "1 2 3>2 9 98>1"
+}

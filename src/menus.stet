@@ -132,6 +132,8 @@ fn build_tree(given: TreeJson) -> Tree {
     pins.push(pin)
   }
 
+  if given.main_menu_key is some(key) { home.check_free_below(key) }
+
   menu_names = Set.of(home.menu_names())
   if given.resplit.first_where(name => not menu_names.has(name)) is some(name) {
     fail BadMenus { reason: "resplit names \"{name}\", which isn't a menu" }
@@ -237,6 +239,21 @@ fn Menu.place_pin(edit self, pin: Pin, from: Size, main_menu_key: Key?) {
 
 fn Pin.refusal(self, problem: Str) -> BadMenus {
   BadMenus { reason: "pin {@keys.join("*")} {problem}" }
+}
+
+// Every screen of a menu below this one has the main menu line, so none of its choices can have
+// that line's key.
+fn Menu.check_free_below(self, main_menu_key: Key) {
+  for item in @items {
+    :menu(inner) = item.target else continue
+    if inner.items.any(below => below.key == main_menu_key) {
+      fail BadMenus {
+        reason: "menu {inner.name} uses key {main_menu_key}, which is the main_menu_key",
+      }
+    }
+
+    inner.check_free_below(main_menu_key)
+  }
 }
 
 fn repeated(words: [Text]) -> Text? {

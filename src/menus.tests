@@ -119,3 +119,25 @@ test "the first screen has no main menu line for a pin to press" {
   expect refusal(pins_field, with_main_menu_key(`"00"`) + `"00*1": "balance",`)
     == `pin 00*1 presses "00", which isn't a key of menu home`
 }
+
+test "no menu below the home menu may use the main menu key" {
+  expect refusal(pins_field, with_main_menu_key(`"6"`))
+    == "menu bills uses key 6, which is the main_menu_key"
+
+  // It's found at any depth, and whatever the menu is called.
+  deeper = example.replace(
+    `"action": "pay_rent"`,
+    `"menu": "home", "choices": [{ "key": "9", "action": "pay_rent" }]`,
+  )
+
+  expect parse(deeper.replace(pins_field, with_main_menu_key(`"9"`))) fails BadMenus {
+    reason: "menu home uses key 9, which is the main_menu_key",
+  }
+}
+
+test "the home menu may use the main menu key, and a pin may press it there" {
+  shared =
+    example.replace(`"key": "2", "action": "send_money"`, `"key": "9", "action": "send_money"`)
+  tree = parse(shared.replace(pins_field, with_main_menu_key(`"9"`) + `"9": "send_money",`))
+  expect tree.pins[0] == Pin { keys: ["9"], action: "send_money" }
+}
