@@ -1,4 +1,4 @@
-// Turns the menu tree into one language's screens, with their More and Back choices.
+// Turns the menu tree into one language's screens, with their More, Back and main menu choices.
 import ./menus { Menu, Name, Tree }
 import ./pack { Choice, Jump, Pack, Screen, back_key, more_key }
 import ./split { Frame, Line }
@@ -25,13 +25,20 @@ pub fn lay_out(
   claim result.language == language and result.screen_bytes == tree.screen_bytes
 
   var built = Pack { language, screen_bytes: tree.screen_bytes, screens: [] }
-  add_menu(edit built, tree.home, steering.best_plan(home, known), none, words)
+  add_menu(edit built, tree.home, tree, steering.best_plan(home, known), none, words)
   built
 }
 
 // Adds the menu's pages, and then those of the menus below it. `parent` is the screen that offers
 // this menu.
-fn add_menu(edit built: Pack, menu: Menu, plan: Plan, parent: Size?, words: Translation) {
+fn add_menu(
+  edit built: Pack,
+  menu: Menu,
+  tree: Tree,
+  plan: Plan,
+  parent: Size?,
+  words: Translation,
+) {
   claim built.language == old built.language and built.screen_bytes == old built.screen_bytes
 
   cuts = plan.cuts
@@ -48,7 +55,7 @@ fn add_menu(edit built: Pack, menu: Menu, plan: Plan, parent: Size?, words: Tran
         :action(name) => :action(name)
         :menu(inner) => {
           inner_first = built.screens.size
-          add_menu(edit built, inner, plan.below[at], here, words)
+          add_menu(edit built, inner, tree, plan.below[at], here, words)
           :screen(inner_first)
         }
       }
@@ -63,6 +70,9 @@ fn add_menu(edit built: Pack, menu: Menu, plan: Plan, parent: Size?, words: Tran
     previous: Size? = if page > 0 { here - 1 } else { parent }
     if previous is some(index) {
       choices.push(Choice { key: back_key, label: copy words.back, jump: :screen(index) })
+      if tree.main_menu_key is some(key) {
+        choices.push(Choice { key, label: copy words.main_menu_label(), jump: :screen(0) })
+      }
     }
 
     built.screens[here].choices = choices
@@ -72,11 +82,12 @@ fn add_menu(edit built: Pack, menu: Menu, plan: Plan, parent: Size?, words: Tran
 fn line_size(key: Str, label: Template) -> Size { longest_size(pack.line(key, label)) }
 
 fn measure_menu(menu: Menu, tree: Tree, has_parent: Bool, words: Translation) -> Outline {
+  main_menu = tree.main_menu_key.map(key => line_size(key, words.main_menu_label())) else 0
   frame = Frame {
     limit: tree.screen_bytes,
     title: longest_size(words.title(menu.name)),
     more: line_size(more_key, words.more),
-    back: line_size(back_key, words.back),
+    back: line_size(back_key, words.back) + main_menu,
     has_parent,
   }
 

@@ -103,7 +103,12 @@ test "routes that don't fit are given up, and cause no refusal" {
 }
 
 // The French pack, with 9 as the main menu key. The home menu's choice `shared` gets that key too.
-fn keyed_pack(screen_bytes: ByteLimit, shared: Str, pins: Str = "", known: [Route] = []) -> Pack {
+fn keyed_pack(
+  screen_bytes: ByteLimit,
+  shared: Str = "",
+  pins: Str = "",
+  known: [Route] = [],
+) -> Pack {
   source = menu_file
     .replace(example_pins, pins)
     .replace("\n    \{ \"key\": \"{shared}\"", `{ "key": "9"`)
@@ -128,5 +133,32 @@ test "a choice with the main menu key is refused if it can't be on the first scr
 
 test "no previous route steers a choice with the main menu key off the first screen" {
   known = Walker.routes(packed("98>1, 2=send_money 9=buy_airtime 6=change_pin").encode())
-  expect jumps(keyed_pack(999, "5", known: known).screens[0]) == "1 2 3>2 9 98>1"
+  expect keyed_pack(999, "5", known: known).screens.map(jumps).join(", ")
+    == "1 2 3>2 9 98>1, 6 0>0 9>0, 1 2 3 4 5 6 0>0 9>0"
+}
+
+test "the main menu line comes after Back, and takes room like any other" {
+  home = "Bonjour xxxxxxxxxxxxxxxxxxxx"
+  expect Walker.longest_screens(keyed_pack(120).encode()) == [
+    "{home}\n1 Solde\n2 Envoyer de l'argent\n3 Payer une facture\n5 Acheter du crédit\n98 Suite",
+    "{home}\n6 Changer le code secret\n0 Retour\n9 Accueil",
+    "Payer une facture\n1 Électricité\n2 Eau\n3 Frais de scolarité\n4 Télévision\n"
+      + "98 Suite\n0 Retour\n9 Accueil",
+    "Payer une facture\n5 Assurance maladie\n6 Loyer\n0 Retour\n9 Accueil",
+  ]
+
+  expect keyed_pack(120).screens.map(jumps).join(", ")
+    == "1 2 3>2 5 98>1, 6 0>0 9>0, 1 2 3 4 98>3 0>0 9>0, 5 6 0>2 9>0"
+}
+
+test "a choice that doesn't fit beside the main menu line is named" {
+  _ = keyed_pack(77)
+  expect keyed_pack(76) fails NoLayout {
+    reason: "menu home can't be split to fit 76 bytes: a screen with only send_money takes 78",
+  }
+}
+
+test "a route that would go by way of the main menu line doesn't steer" {
+  previous = each("3>1, 9>2, 98>3, 6=change_pin", "98>1, 9>2, 1=balance")
+  expect keyed_pack(999, known: Walker.routes(packed(previous).encode())) == keyed_pack(999)
 }

@@ -1,7 +1,7 @@
 // What every pack promises to customers. The layout proposes a pack, and it's checked here without
 // any of the layout's code. The claims say that no Approved can skip the check.
 import ./menus { Tree }
-import ./pack { Choice, Pack, back_key, more_key }
+import ./pack { Choice, Pack, Screen, back_key, more_key }
 import ./template { allows, filled, longest_size }
 import ./translations { Translation }
 import ./walker { Route }
@@ -38,10 +38,10 @@ pub type Approved {
     }
   }
 
-  // Back undoes any key that led to a screen.
+  // Back undoes any key that led to a screen, other than Back itself and the main menu line.
   claim every from, screen in @pack.screens {
     every choice in screen.choices {
-      if choice.key != back_key and choice.jump is :screen(to) {
+      if not is_way_back(from, choice.key, @tree) and choice.jump is :screen(to) {
         @pack.press(to, back_key) == :screen(from)
       }
     }
@@ -49,6 +49,39 @@ pub type Approved {
 
   // There's nothing to go back to from the first screen.
   claim @pack.press(0, back_key) is none
+
+  // With a main menu key, every screen but the first ends with Back and then the main menu line.
+  claim if @tree.main_menu_key is some(key) {
+    every from, screen in @pack.screens {
+      if from > 0 {
+        screen.choices.size >= 2
+          and screen.choices[screen.choices.size - 2].key == back_key
+          and screen.choices[screen.choices.size - 1].key == key
+          and @words.main_menu == screen.choices[screen.choices.size - 1].label
+      }
+    }
+  }
+
+  // On each of those screens, that key takes me straight to the first one, and nothing else that
+  // I'm offered there has it.
+  claim if @tree.main_menu_key is some(key) {
+    every from, screen in @pack.screens {
+      if from > 0 {
+        @pack.press(from, key) == :screen(0)
+          and screen.choices.count(choice => choice.key == key) == 1
+      }
+    }
+  }
+
+  // No other line but Back leads to the first screen. So that screen has no main menu line, and
+  // nor does a pack without the key.
+  claim every from, screen in @pack.screens {
+    every choice in screen.choices {
+      if choice.jump == :screen(0) {
+        from > 0 and (choice.key == back_key or choice.key == @tree.main_menu_key)
+      }
+    }
+  }
 
   // The screens show the menu tree, and each choice has the key, words and jump that belong to it.
   claim shows(@pack, 0, @tree.home, 0, @words)
@@ -68,7 +101,7 @@ pub type Approved {
     }
   }
 
-pub type Broken = too_long | limits | pin | unreachable | back | wording
+pub type Broken = too_long | limits | pin | unreachable | back | main_menu | wording
 
 // `routes` only suggest how to reach the actions, so nothing depends on their being right.
 pub fn approve(candidate: Pack, tree: Tree, words: Translation, routes: [Route]) -> Approved {
@@ -80,7 +113,11 @@ pub fn approve(candidate: Pack, tree: Tree, words: Translation, routes: [Route])
   if not has_limits(candidate, tree) { fail Broken.limits }
   if not tree.pins.all(pin => candidate.leads_to(pin.keys, pin.action)) { fail Broken.pin }
   if not reaches_all(candidate, tree.home.actions(), routes) { fail Broken.unreachable }
-  if not backs_return(candidate) or candidate.press(0, back_key) is not none { fail Broken.back }
+  if not backs_return(candidate, tree) or candidate.press(0, back_key) is not none {
+    fail Broken.back
+  }
+
+  if not has_main_menu_lines(candidate, tree, words) { fail Broken.main_menu }
   if not shows_menu(candidate, 0, tree.home, words) { fail Broken.wording }
   if not labels_match(candidate, words) { fail Broken.wording }
 
@@ -116,11 +153,15 @@ fn reaches_all(candidate: Pack, actions: [Text], routes: [Route]) -> Bool {
   true
 }
 
-fn backs_return(candidate: Pack) -> Bool {
+fn is_way_back(from: Size, key: Text, tree: Tree) -> Bool {
+  key == back_key or (from > 0 and key == tree.main_menu_key)
+}
+
+fn backs_return(candidate: Pack, tree: Tree) -> Bool {
   claim if result {
     every from, screen in candidate.screens {
       every choice in screen.choices {
-        if choice.key != back_key and choice.jump is :screen(to) {
+        if not is_way_back(from, choice.key, tree) and choice.jump is :screen(to) {
           candidate.press(to, back_key) == :screen(from)
         }
       }
@@ -129,13 +170,31 @@ fn backs_return(candidate: Pack) -> Bool {
 
   for from, screen in candidate.screens {
     for choice in screen.choices {
-      if choice.key != back_key and choice.jump is :screen(to) {
+      if not is_way_back(from, choice.key, tree) and choice.jump is :screen(to) {
         if candidate.press(to, back_key) != :screen(from) { return false }
       }
     }
   }
 
   true
+}
+
+fn has_main_menu_lines(candidate: Pack, tree: Tree, words: Translation) -> Bool {
+  key = tree.main_menu_key else return true
+  for from, screen in candidate.screens {
+    if from > 0 and not ends_with_main_menu(screen, key, words) { return false }
+  }
+
+  true
+}
+
+fn ends_with_main_menu(screen: Screen, key: Text, words: Translation) -> Bool {
+  [.., back, last] = screen.choices else return false
+  back.key == back_key
+    and last.key == key
+    and words.main_menu == last.label
+    and last.jump == :screen(0)
+    and screen.choices.count(choice => choice.key == key) == 1
 }
 
 fn labels_match(candidate: Pack, words: Translation) -> Bool {

@@ -110,3 +110,42 @@ test "a pack that drops a shortcut isn't approved, though its action can still b
   with_shortcut.home.items.push(menus.Item { key: "7", target: :action("pay_rent") })
   expect approve(built, with_shortcut, words, Walker.routes(built.encode())) fails :wording
 }
+
+// Approves the example with 00 as its main menu key, once its pack has been changed.
+fn approve_keyed(change: fn(edit Pack)) -> Approved {
+  tree = Tree { ..menus.parse(menu_file), main_menu_key: "00" }
+  words = translations.parse(english.replace(`"more"`, `"main_menu": "Start", "more"`), tree)
+  var built = layout.lay_out(tree, "en", words, layout.measure(tree, words), [])
+  routes = Walker.routes(built.encode())
+  change(edit built)
+  approve(built, tree, words, routes)
+}
+
+const main_menu_line = Choice { key: "00", label: [:words("Start")], jump: :screen(0) }
+
+test "a pack whose main menu line is missing, misplaced or repeated isn't approved" {
+  expect approve_keyed((edit _built) => {}).pack.screens[2].choices[4] == main_menu_line
+  expect approve_keyed((edit built) => _ = built.screens[each(1, 2)].choices.pop()) fails :main_menu
+  expect approve_keyed((edit built) => built.screens[2].choices.swap(3, 4)) fails :main_menu
+  expect approve_keyed((edit built) => {
+    built.screens[2].choices.insert(3, Choice { ..main_menu_line, jump: :screen(each(0, 1)) })
+  }) fails :main_menu
+}
+
+test "a pack whose main menu line has the wrong words or leads elsewhere isn't approved" {
+  line = each(
+    Choice { ..main_menu_line, label: [:words("Back")] },
+    Choice { ..main_menu_line, jump: :screen(1) },
+    Choice { ..main_menu_line, jump: :action("balance") },
+  )
+
+  expect approve_keyed((edit built) => built.screens[2].choices[4] = line) fails :main_menu
+}
+
+test "a main menu line isn't approved on the first screen, with another key, or with no key" {
+  expect approve_keyed((edit built) => built.screens[0].choices.push(main_menu_line)) fails :back
+  expect approve_keyed((edit built) => built.screens[2].choices[4].key = "9") fails :back
+  expect approve_changed(
+    (edit built) => built.screens[each(0..3)].choices.push(main_menu_line)
+  ) fails :back
+}

@@ -7,7 +7,8 @@
 
 part proofs/split
 
-// The limit, and the bytes of what a page shows besides the menu's own choices.
+// The limit, and the bytes of what a page shows besides the menu's own choices. `back` includes any
+// main menu line, which is on the same pages as Back.
 pub data Frame { limit: Size, title: Size, more: Size, back: Size, has_parent: Bool }
 
 // A choice's bytes, and the page that it has to be on, if any. `kept` has the pages on which it

@@ -47,7 +47,7 @@ pub spec fn is_allowed(menu: Outline, plan: Plan) -> Bool {
 }
 
 // Whether a customer on this page, who presses the keys from `from` on, starts the action with the
-// last of them. Back doesn't count as a key here.
+// last of them. Back and the main menu line don't count as keys here.
 pub spec fn reaches(
   menu: Outline,
   plan: Plan,
@@ -96,7 +96,8 @@ data Place { at: Size, page: Size }
 data Steered { plan: Plan, kept: Size }
 
 // The choice that the keys from `from` on make, and the page that they look for it on. No choice
-// has Back's key, so a route that presses it gets no further.
+// has Back's key, so a route that presses it gets no further. Nor does one that presses the main
+// menu line, since a choice with that key can only be on the first screen.
 fn Outline.place_of(self, keys: [Text], from: Size) -> Place? {
   rest = try keys.slice(from, keys.size)
   page = try rest.find_where(key => key != more_key)

@@ -111,3 +111,7 @@ pub fn Translation.title(self, name: Str) -> read Template {
 pub fn Translation.label(self, name: Str) -> read Template {
   @labels.get(name) else panic("a translation is used with the tree that it was read for")
 }
+
+pub fn Translation.main_menu_label(self) -> read Template {
+  @main_menu else panic("a translation is used with the tree that it was read for")
+}

@@ -3,11 +3,16 @@ import ./menus { Item, Menu }
 import ./pack { Choice, Pack, back_key, more_key }
 import ./translations { Translation }
 
+// Whether the choice is one of the menu's own, and not More, Back or the main menu line.
+fn is_item(choice: Choice) -> Bool {
+  choice.key != more_key and choice.key != back_key and choice.jump != :screen(0)
+}
+
 // Whether this screen, and those that More leads on to, show the menu's items from `from` on: all
 // of them and no others, in order, under the menu's title.
 pub spec fn shows(pack: Pack, index: Int, menu: Menu, from: Int, words: Translation) -> Bool {
   screen = pack.screens.get(index) else return false
-  end = from + screen.choices.count(choice => choice.key != more_key and choice.key != back_key)
+  end = from + screen.choices.count(choice => is_item(choice))
   if not 0 <= from < end <= menu.items.size { return false }
 
   words.titles.get(menu.name) == screen.title
@@ -38,7 +43,7 @@ pub fn shows_menu(pack: Pack, first: Size, menu: Menu, words: Translation) -> Bo
     invariant shows(pack, first, menu, 0, words) == shows(pack, index, menu, from, words)
 
     screen = pack.screens.get(index) else return false
-    end = from + screen.choices.count(choice => choice.key != more_key and choice.key != back_key)
+    end = from + screen.choices.count(choice => is_item(choice))
     if end == from or end > menu.items.size { return false }
     if words.titles.get(menu.name) != screen.title { return false }
     for at in from..end {
