@@ -458,6 +458,127 @@ test "a help screen whose key now starts an action is refused" with scenarios {
   })
 }
 
+const keyed_words = `{ "more": "More", "back": "Back", "main_menu": "Main menu",`
+  + `"titles": { "home": "Welcome", "bills": "Pay bills", "tv": "Television" },`
+  + `"labels": { "balance": "Balance", "bills": "Pay bills", "pay_water": "Water",`
+  + `"tv": "Television", "pay_dish": "Dish", "pay_cable": "Cable", "send_money": "Send money",`
+  + `"buy_airtime": "Buy airtime", "change_pin": "Change PIN", "pay_power": "Electricity",`
+  + `"pay_school": "School fees" } }`
+
+const tv_choices = `{ "key": "1", "action": "balance" },`
+  + `{ "key": "2", "menu": "bills", "choices": [{ "key": "1", "action": "pay_water" },`
+  + `{ "key": "2", "menu": "tv", "choices": [{ "key": "1", "action": "pay_dish" },`
+  + `{ "key": "2", "action": "pay_cable" }] }] }`
+
+const long_tv_choices = tv_choices
+  + `, { "key": "3", "action": "send_money" }, { "key": "4", "action": "buy_airtime" },`
+  + `{ "key": "5", "action": "change_pin" }`
+
+const in_english = `"screen_bytes": 120, "languages": ["en"],`
+
+// Writes a menu file with these fields and choices, and English words that have a main menu label.
+fn write_keyed(fields: Str, choices: Str = tv_choices) {
+  write_file("menu.json", "\{ {fields} \"choices\": [{choices}] }")
+  write_file("words/en.json", keyed_words)
+}
+
+test "each screen that had the main menu key is listed if it's changed or dropped" with scenarios {
+  with_example(() => {
+    narrow = `"screen_bytes": 60, "languages": ["en"],`
+    write_keyed(narrow + `"main_menu_key": "00",`, long_tv_choices)
+    expect run_command("menu.json words --out old")
+      == CommandResult { stdout: "en: 4 screens, no previous pack\n" }
+    expect run_command("menu.json words --out same --previous old")
+      == CommandResult { stdout: "en: 4 screens, 7 of 7 routes kept\n" }
+
+    write_keyed(narrow + each("", `"main_menu_key": "9",`), long_tv_choices)
+    expect_report("""
+      en: 4 screens, 7 of 7 routes kept
+        changed: 98*00 went back to the first screen, and now has a wrong key
+        changed: 2*00 went back to the first screen, and now has a wrong key
+        changed: 2*2*00 went back to the first screen, and now has a wrong key
+
+      """)
+  })
+}
+
+test "an older way back that's now the main menu key isn't listed" with scenarios {
+  with_example(() => {
+    write_previous(
+      "en",
+      "1=balance 2>1, 1=pay_water 2>2 0>0 9>0, 1=pay_dish 2=pay_cable 0>1 8>1 9>0",
+    )
+    write_keyed(in_english + `"main_menu_key": "9",`)
+    expect_report("""
+      en: 3 screens, 4 of 4 routes kept
+        changed: 2*2*8 went back to 2, and now has a wrong key
+
+      """)
+  })
+}
+
+test "previous keys that now press the main menu line are judged by where they end" with scenarios {
+  with_example(() => {
+    write_previous("en", "2>1, 9>2 2>3, 1=pay_water 2>4, 9=pay_dish, 1=pay_water")
+    write_keyed(in_english + `"main_menu_key": "9",`)
+    expect_wrong_action("""
+      en: 3 screens, 1 of 3 routes kept
+        WRONG ACTION: 2*9*1 reached pay_water, and now reaches balance; pay_water is at 2*1
+        changed: 2*2*9 reached pay_dish, and now stops at a menu; pay_dish is at 2*2*1
+        new: 1 reaches balance
+        new: 2*2*2 reaches pay_cable
+
+      """)
+  })
+}
+
+test "a longer main menu label may split a menu in its own language" with scenarios {
+  with_example(() => {
+    write_keyed(
+      `"screen_bytes": 65, "languages": ["en", "en-KE"], "main_menu_key": "00",`,
+      `{ "key": "1", "action": "balance" }, { "key": "2", "menu": "bills", "choices": [`
+        + `{ "key": "1", "action": "pay_water" }, { "key": "2", "action": "pay_power" },`
+        + `{ "key": "3", "action": "pay_school" }] }`,
+    )
+
+    write_file("words/en-KE.json", keyed_words.replace("Main menu", "Start over"))
+    expect run_command(write_new) == CommandResult {
+      stdout: "en: 2 screens, no previous pack\nen-KE: 3 screens, no previous pack\n",
+    }
+  })
+}
+
+test "a wrong main menu key, a missing label and a pin by way of it are refused" with scenarios {
+  with_example(() => {
+    write_keyed(in_english + `"main_menu_key": "98",`)
+    expect_failure(
+      write_new,
+      1,
+      `refused: menu.json: "main_menu_key": must be digits, and not 0 (Back) or 98 (More)`,
+    )
+
+    write_keyed(`"screen_bytes": 120, "languages": ["en", "fr-SN"], "main_menu_key": "00",`)
+    write_file("words/fr-SN.json", keyed_words.replace(`"main_menu": "Main menu",`, ""))
+    expect_failure(write_new, 1, "refused: fr-SN: the label main_menu is missing")
+
+    write_keyed(in_english + `"main_menu_key": "00", "pins": { "2*00*1": "balance" },`)
+    expect_failure(
+      write_new,
+      1,
+      "refused: menu.json: pin 2*00*1 presses the main_menu_key, so pin the direct route instead",
+    )
+  })
+}
+
+test "without a main menu key, its label changes no pack or report" with scenarios {
+  with_example(() => {
+    plain = run_command("menu.json words --out old")
+    write_file("words/fr.json", french.replace(`"more"`, `"main_menu": "Accueil", "more"`))
+    expect run_command(write_new) == plain and plain.exit_code == 0
+    expect read_file_bytes("new/fr.pack") == read_file_bytes("old/fr.pack")
+  })
+}
+
 const balance_menu = `"choices": [{ "key": "1", "action": "balance" }]`
 
 test "a language of the previous packs may only go if it's retired" with scenarios {
