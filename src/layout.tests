@@ -127,7 +127,8 @@ test "a choice with the main menu key is refused if it can't be on the first scr
 
   expect keyed_pack(999, "6", `"98*5": "buy_airtime"`) fails NoLayout {
     reason: "menu home can't be split to fit 999 bytes "
-      + "with change_pin on the first screen (its key is the main_menu_key) and keep its pins: 98*5",
+      + "with change_pin on the first screen (its key is the main_menu_key) "
+      + "and keep its pins: 98*5",
   }
 }
 

@@ -59,6 +59,18 @@ def edited(rng, choices, rate, depth=0):
     return made
 
 
+def rekeyed(choices, key):
+    """Frees a key for the main menu line, by moving each choice that has it to 7."""
+    return [
+        {
+            **choice,
+            "key": "7" if choice["key"] == key else choice["key"],
+            **({"choices": rekeyed(choice["choices"], key)} if "menu" in choice else {}),
+        }
+        for choice in choices
+    ]
+
+
 def split_by_hand(rng, tree):
     """Returns screens as a key-to-jump dict each. A jump is a screen's index or an action's name.
 
@@ -290,16 +302,20 @@ def check_outcome(run, report, out):
         assert sorted(os.listdir(out)) == [f"{language}.pack" for language in LABELS]
 
 
-def try_case(rng, folder):
+def try_case(rng, folder, is_keyed):
     """Returns all that the program printed."""
     old_tree = random_choices(rng, 0)
     tree = edited(rng, old_tree, rng.choice([0, 0.1, 0.3]))
     retired = rng.sample(ACTIONS, rng.choice([0, 3, 6]))
     menu = {"screen_bytes": 60, "languages": list(LABELS), "retired": retired, "choices": tree}
+    if is_keyed:  # The older packs may have used this key for anything.
+        key = rng.choice([*KEYS, "00"])
+        menu.update(main_menu_key=key, choices=rekeyed(tree, key), screen_bytes=70)
     (folder / "old").mkdir(parents=True)
     for language, label in LABELS.items():
         texts = dict.fromkeys(["home", "m", *ACTIONS], label)
-        words = {"more": "More", "back": "Back", "titles": texts, "labels": texts}
+        words = {"more": "More", "back": "Back", "main_menu": "Top"}
+        words.update(titles=texts, labels=texts)
         (folder / f"{language}.json").write_text(json.dumps(words))
 
     previous = {name: split_by_hand(rng, old_tree) for name in rng.sample([*LABELS, "cc"], 2)}
@@ -352,9 +368,9 @@ PHRASES += ["another menu", "back to 1", "screen, and now reaches", "screen, and
 PHRASES += ["cc: dropped", "cc: this language", "cc: these actions", "opened a screen"]
 PHRASES += ["exit 0 with some consent", "exit 1 with some consent"]
 seen = collections.Counter()
-for seed in [*range(250), 432]:  # With 432, old keys still work by way of Back.
+for seed in [*range(350), 432]:  # With 432, old keys still work by way of Back.
     try:
-        printed = try_case(random.Random(seed), Path(f"case{seed}"))
+        printed = try_case(random.Random(seed), Path(f"case{seed}"), is_keyed=250 <= seed < 350)
     except AssertionError as failure:
         failure.add_note(f"with seed {seed}")
         raise

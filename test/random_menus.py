@@ -1,6 +1,7 @@
 #!/usr/bin/env python3
 """Runs the built program on random menus, and judges it with the older Python tools alone."""
 
+import collections
 import itertools
 import json
 import os
@@ -19,7 +20,7 @@ LANGUAGES = ["aa", "bb"]
 LONGEST_VALUE = "1234567"
 
 
-def random_case(rng):
+def random_case(rng, is_keyed):
     """Returns a menu file and its translations."""
     names = []
 
@@ -53,7 +54,7 @@ def random_case(rng):
         "pins": pins,
         "choices": tree,
     }
-    return menu, {
+    translations = {
         language: {
             "more": text(),
             "back": text(),
@@ -62,25 +63,38 @@ def random_case(rng):
         }
         for language in LANGUAGES
     }
+    for words in translations.values():
+        words["main_menu"] = text()
+    if is_keyed:
+        menu["main_menu_key"] = rng.choice(["00", rng.choice(tree)["key"]])
+        menu["screen_bytes"] += 20
+    return menu, translations
 
 
-def shown(words, name, choices, has_more, has_back):
+def shown(menu, words, name, choices, has_more, has_back):
     lines = [words["titles"][name]]
     lines += [f"{c['key']} {words['labels'][c.get('action') or c['menu']]}" for c in choices]
     lines += [f"98 {words['more']}"] * has_more + [f"0 {words['back']}"] * has_back
+    if has_back and "main_menu_key" in menu:
+        lines.append(f"{menu['main_menu_key']} {words['main_menu']}")
     return "\n".join(lines).replace("{v}", LONGEST_VALUE)
 
 
-def is_possible(limit, words, name, choices, pins):
+def is_possible(menu, words, name, choices, pins):
     """Tries every way to cut each menu into pages. `pins` has the keys that are left of each."""
     firsts = [(page := len(list(itertools.takewhile("98".__eq__, keys))), keys[page]) for keys in pins]
+
+    def is_allowed(page, has_more, has_back):
+        if has_back and any(c["key"] == menu.get("main_menu_key") for c in page):
+            return False
+        text = shown(menu, words, name, page, has_more, has_back)
+        return len(text.encode()) <= menu["screen_bytes"]
 
     def works(cuts):
         pages = [choices[start:end] for start, end in itertools.pairwise([0, *cuts, len(choices)])]
         places = {(number, c["key"]) for number, page in enumerate(pages) for c in page}
         return places.issuperset(firsts) and all(
-            len(shown(words, name, page, number < len(cuts), number > 0 or name != "home").encode())
-            <= limit
+            is_allowed(page, number < len(cuts), number > 0 or name != "home")
             for number, page in enumerate(pages)
         )
 
@@ -90,13 +104,13 @@ def is_possible(limit, words, name, choices, pins):
     gaps = range(1, len(choices))
     splits = (cuts for count in range(len(choices)) for cuts in itertools.combinations(gaps, count))
     return any(map(works, splits)) and all(
-        is_possible(limit, words, c["menu"], c["choices"], below(c["key"]))
+        is_possible(menu, words, c["menu"], c["choices"], below(c["key"]))
         for c in choices
         if "menu" in c
     )
 
 
-def browse(walker, limit, words, name, choices, keys):
+def browse(walker, menu, words, name, choices, keys):
     """Pages through a menu as a customer would, and then through those below it."""
     while choices:
         index = walker.walk(keys)
@@ -105,20 +119,22 @@ def browse(walker, limit, words, name, choices, keys):
         choices = choices[len(page) :]
 
         text = walker.show(index, {"v": LONGEST_VALUE})
-        assert text == shown(words, name, page, bool(choices), bool(keys))
-        assert len(text.encode()) <= limit
+        assert text == shown(menu, words, name, page, bool(choices), bool(keys))
+        assert len(text.encode()) <= menu["screen_bytes"]
         assert walker.walk(keys + ["0"]) == (walker.walk(keys[:-1]) if keys else None)
+        if keys and "main_menu_key" in menu:
+            assert walker.walk(keys + [menu["main_menu_key"]]) == 0
         for choice in page:
             pressed = keys + [choice["key"]]
             if "menu" in choice:
-                browse(walker, limit, words, choice["menu"], choice["choices"], pressed)
+                browse(walker, menu, words, choice["menu"], choice["choices"], pressed)
             else:
                 assert walker.walk(pressed) == choice["action"]
         keys = keys + ["98"]
 
 
-def is_accepted(seed):
-    menu, translations = random_case(random.Random(seed))
+def is_accepted(seed, is_keyed):
+    menu, translations = random_case(random.Random(seed), is_keyed)
     Path("menu.json").write_text(json.dumps(menu))
     for language, words in translations.items():
         Path(f"{language}.json").write_text(json.dumps(words))
@@ -128,8 +144,9 @@ def is_accepted(seed):
 
     limit, tree = menu["screen_bytes"], menu["choices"]
     pins = [dialed.split("*") for dialed in menu["pins"]]
-    if not all(is_possible(limit, words, "home", tree, pins) for words in translations.values()):
+    if not all(is_possible(menu, words, "home", tree, pins) for words in translations.values()):
         assert run.returncode == 1 and not out.exists(), run
+        seen.update(phrase for phrase in REFUSALS if phrase in run.stderr)
         return False
 
     assert run.returncode == 0, run
@@ -138,19 +155,26 @@ def is_accepted(seed):
         walker = Walker(data)
         assert pack_format.encode(walker.pack) == data
         assert (walker.pack.language, walker.pack.screen_bytes) == (language, limit)
-        browse(walker, limit, words, "home", tree, [])
+        browse(walker, menu, words, "home", tree, [])
         for keys, action in zip(pins, menu["pins"].values()):
             assert (keys, action) in walker.routes()
+    seen["shared key"] += any(c["key"] == menu.get("main_menu_key") for c in tree)
     return True
 
 
-accepted = 0
-for seed in range(200):
-    try:
-        accepted += is_accepted(seed)
-    except AssertionError as failure:
-        failure.add_note(f"with seed {seed}")
-        raise
+REFUSALS = ["presses the main_menu_key", "which is the main_menu_key", "on the first screen"]
+seen = collections.Counter()
+for is_keyed, seeds in [(False, range(200)), (True, range(200, 400))]:
+    accepted = 0
+    for seed in seeds:
+        try:
+            accepted += is_accepted(seed, is_keyed)
+        except AssertionError as failure:
+            failure.add_note(f"with seed {seed}")
+            raise
 
-print(accepted, "of 200 accepted")
-assert 50 <= accepted <= 150, "the cases should try both outcomes"
+    print(accepted, "of 200 accepted")
+    assert 50 <= accepted <= 150, "the cases should try both outcomes"
+
+print(dict(seen))
+assert all(seen[kind] >= 5 for kind in [*REFUSALS, "shared key"]), "the cases should try each clash"

@@ -51,8 +51,18 @@ def random_pins(rng, tree):
     return {"*".join(keys): choice["action"]} if rng.random() < 0.3 else {}
 
 
-def old_pack(rng, language, tree):
-    """Choices may be out of order, missing or on two pages, and More may be 0."""
+def keys_in(choices):
+    return {c["key"] for c in choices}.union(*(keys_in(c.get("choices", [])) for c in choices))
+
+
+def random_main_menu_key(rng, tree):
+    """It may be a key of the home menu too, but not of one below it."""
+    below = keys_in([choice for menu in tree for choice in menu.get("choices", [])])
+    return rng.choice(sorted(keys_in(tree) - below | {"9"}))
+
+
+def old_pack(rng, language, tree, way_back):
+    """Choices may be out of order, missing or on two pages, and More may be a new way back."""
     screens = {}
 
     def add(choices):
@@ -66,7 +76,7 @@ def old_pack(rng, language, tree):
         for index, page in enumerate(pages, first):
             jumps = {c["key"]: jump(c) for c in page if rng.random() < 0.95}
             if index < first + len(pages) - 1:
-                jumps["98" if rng.random() < 0.95 else "0"] = {"screen": index + 1}
+                jumps["98" if rng.random() < 0.95 else way_back] = {"screen": index + 1}
             screens[index]["choices"] = [{"key": key, "label": "x", **jumps[key]} for key in jumps]
         return first
 
@@ -101,7 +111,12 @@ def splits(menu, words, name, choices):
         lines = [words["titles"][name]]
         lines += [f"{c['key']} {words['labels'][c.get('action') or c['menu']]}" for c in page]
         lines += ["98 More"] * (not is_last)
-        lines += ["0 Back"] * (number > 0 or choices is not menu["choices"])
+        if number > 0 or choices is not menu["choices"]:
+            lines.append("0 Back")
+            if key := menu.get("main_menu_key"):
+                lines.append(f"{key} Top")
+                if any(choice["key"] == key for choice in page):
+                    return False
         return len("\n".join(lines)) <= menu["screen_bytes"] and all(
             pin.get(id(choice), number) == number for pin in pinned for choice in page
         )
@@ -139,7 +154,7 @@ def run_program(folder, menu):
     return subprocess.run(command, cwd=folder, capture_output=True, text=True)
 
 
-def try_case(rng, folder):
+def try_case(rng, folder, is_keyed):
     tree = random_tree(rng)
     menu = {
         "screen_bytes": rng.randint(32, 60),
@@ -150,14 +165,19 @@ def try_case(rng, folder):
     }
     names = [name for name in MENUS if name == "home" or f'"{name}"' in json.dumps(tree)]
     menu["resplit"] = [name for name in names if rng.random() < 0.2]
+    if is_keyed:
+        menu["main_menu_key"] = random_main_menu_key(rng, tree)
+        menu["screen_bytes"] += 6
 
     (folder / "old").mkdir(parents=True)
     expected = {}
     for language in LANGUAGES:
         texts = {name: "x" * rng.randint(1, 9) for name in MENUS + ACTIONS}
-        words = {"more": "More", "back": "Back", "titles": texts, "labels": texts}
+        words = {"more": "More", "back": "Back", "main_menu": "Top"}
+        words.update(titles=texts, labels=texts)
         (folder / f"{language}.json").write_text(json.dumps(words))
-        (folder / f"old/{language}.pack").write_bytes(previous := old_pack(rng, language, tree))
+        previous = old_pack(rng, language, tree, menu.get("main_menu_key", "0"))
+        (folder / f"old/{language}.pack").write_bytes(previous)
         known, allowed = routes(previous), list(layouts(menu, words, "home", tree))
         counts = [len(layout & known) for layout in allowed]
         expected[language] = allowed[counts.index(max(counts))] if allowed else None
@@ -165,12 +185,16 @@ def try_case(rng, folder):
             seen["steered" if max(counts) > counts[0] else "not steered"] += 1
             seen["tied"] += counts.count(max(counts)) > 1
             seen["steered beside resplit"] += max(counts) > counts[0] and bool(menu["resplit"])
+            by_line = any(menu.get("main_menu_key") in keys[1:] for keys, _ in known)
+            seen["steered beside a route by the main menu"] += max(counts) > counts[0] and by_line
 
     run = run_program(folder, menu)
     if wrong := re.findall(r"WRONG ACTION: (\S+) .*, and now reaches (\w+)", run.stdout):
         run = run_program(folder, {**menu, "reassigned": dict(wrong)})
     if None in expected.values():
-        assert run.returncode == 1 and "can't be split" in run.stderr, run
+        is_by_line = any(menu.get("main_menu_key") in pin.split("*")[1:] for pin in menu["pins"])
+        reason = "presses the main_menu_key" if is_by_line else "can't be split"
+        assert run.returncode == 1 and reason in run.stderr, run
         seen["no room"] += 1
         return
 
@@ -181,13 +205,14 @@ def try_case(rng, folder):
 
 
 seen = collections.Counter()
-for seed in range(250):
+for seed in range(400):
     try:
-        try_case(random.Random(seed), Path(f"case{seed}"))
+        try_case(random.Random(seed), Path(f"case{seed}"), is_keyed=seed >= 250)
     except AssertionError as failure:
         failure.add_note(f"with seed {seed}")
         raise
 
 print(dict(seen))
 KINDS = ["steered", "not steered", "tied", "steered beside resplit", "no room"]
+KINDS += ["steered beside a route by the main menu"]
 assert all(seen[kind] >= 5 for kind in KINDS), "the cases should try each outcome"
