@@ -42,14 +42,15 @@ def last_action(choices):
 
 
 def build(
-    choices, pins, *options, retired=(), reassigned=(), label="A label of some size"
+    choices, pins, *options, retired=(), reassigned=(), label="A label of some size", **fields
 ):
     menu = {"screen_bytes": 160, "languages": LANGUAGES, "pins": pins, "choices": choices}
-    menu.update(retired=retired, reassigned=dict(reassigned))
+    menu.update(retired=retired, reassigned=dict(reassigned), **fields)
     Path("menu.json").write_text(json.dumps(menu))
     texts = {name: label for name in ["home", *names(choices)]}
     for language in LANGUAGES:
-        words = {"more": "More", "back": "Back", "titles": texts, "labels": texts}
+        words = {"more": "More", "back": "Back", "main_menu": "Main menu"}
+        words.update(titles=texts, labels=texts)
         Path(f"{language}.json").write_text(json.dumps(words))
 
     command = [os.environ["PROGRAM"], "menu.json", ".", *options]
@@ -116,6 +117,17 @@ run("bushy", nested("m", [20, 30, 40]), {"100*100*98*103": "m_0_0_3"}, 24_000, b
 choices = nested("m", [20, 30, 40])
 options = ["--previous", "bushy", "--out"]
 expect_report(build(choices, {}, *options, "shorter", label="A"), 24_000, 24_000, [])
+
+# They also leave room for a main menu line. If it's dropped, each screen that had it is listed.
+keyed = build(choices, {}, *options, "keyed", label="A", main_menu_key="00")
+expect_report(keyed, 24_000, 24_000, [])
+paths = sorted(pack_format.paths(pack_format.decode(Path("keyed/aa.pack").read_bytes())).items())
+lines = [
+    f"  changed: {'*'.join(keys)}*00 went back to the first screen, and now has a wrong key"
+    for _, keys in paths[1:]
+]
+unkeyed = build(choices, {}, "--previous", "keyed", "--out", "unkeyed", label="A")
+expect_report(unkeyed, 24_000, 24_000, lines)
 
 # Renaming every action needs an entry for each route.
 known = Walker(Path("bushy/aa.pack").read_bytes()).routes()
