@@ -1,6 +1,6 @@
 # Basic phone menu packs
 
-`menupacks` turns a bank's menu tree and its translations into a pack of screens and jumps for each language. It decides where long menus split, adds More (98) and Back (0), keeps the key sequences that you pin, and keeps as many of the previous routes as it can. It replaces the older Python writer in legacy/, where screens were split by hand, and calls the older Python walker to compare routes with the previous packs.
+`menupacks` turns a bank's menu tree and its translations into a pack of screens and jumps for each language. It decides where long menus split, adds More (98), Back (0) and an optional key for the main menu, keeps the key sequences that you pin, and keeps as many of the previous routes as it can. It replaces the older Python writer in legacy/, where screens were split by hand, and calls the older Python walker to compare routes with the previous packs.
 
 ## Running it
 Build it with `stet build`, which needs Python 3.11 or later and a C compiler. That writes tmp/main, and tmp/main.foreign, which has to stay beside it. This takes over from a pack that the older writer made:
@@ -30,7 +30,11 @@ It also lists each way back that has changed. That's a key which led to its own 
 
 It needs no consent if a menu's key now starts that menu's only action. If 1 opened a screen with only "1 Send money", and now starts `send_money` itself, the route `1*1` is marked `changed`. That key led to no other action, and the report tells you of the change.
 
-**The previous pack steers the split.** Of the layouts that fit and keep the pins, each language gets the one that keeps the most of its previous routes, leaving out those that press 0. That may take more screens, or split a menu that would fit on one. Of those that keep equally many, it gets the one with the fullest early screens, and a menu is settled before those below it. To split a menu as if there were no previous pack, name it in `resplit`, and take it out again afterwards.
+**The previous pack steers the split.** Of the layouts that fit and keep the pins, each language gets the one that keeps the most of its previous routes, leaving out those that press 0 or would go by way of the main menu line. That may take more screens, or split a menu that would fit on one. Of those that keep equally many, it gets the one with the fullest early screens, and a menu is settled before those below it. To split a menu as if there were no previous pack, name it in `resplit`, and take it out again afterwards.
+
+**`main_menu_key` adds a line after each Back,** such as `00 Main menu`, which leads straight to the first screen. That includes the later screens of the home menu, and the first screen has neither line. It takes room like any other, so a menu may split sooner. A pin that goes by way of it is refused. In the report it's a way back like any other, so if you change or drop the key, each screen that had it is listed, unless that screen is gone.
+
+No choice can share a screen with that line and have its key. So the packs are refused if a menu below the home menu uses the key. A choice of the home menu may, and is then kept on the first screen, or the packs are refused if it can't be.
 
 A language that has a previous pack has to be in `languages` or `retired_languages`, or the packs are refused. A retired one gets only the line `sw: dropped, with all of its routes`, and each of its actions has to be in the menu tree or in `retired`. To rename a language, retire the old name and list the new one. **A renamed language's routes and ways back aren't compared,** so pin the routes that matter.
 
@@ -51,22 +55,23 @@ The menu file is JSON, like [example/menu.json](example/menu.json).
 | `languages` | The languages to write |
 | `choices` | The home menu. Each choice has a `key`, and either an `action`, or a `menu` and its own `choices` |
 | `values` | Optional. The most bytes of each value that a text may insert, as `{name}` does |
+| `main_menu_key` | Optional. The key that leads to the first screen, such as `"00"`. It's digits, and neither 0 nor 98 |
 | `pins` | Optional. Key sequences, such as `3*98*4`, and the action that each has to reach |
 | `resplit` | Optional. Menus that the previous packs don't steer, wherever they appear. The first is `home` |
 | `reassigned` | Optional. Key sequences, of digits joined by `*`, and the new action that each may start |
 | `retired` | Optional. Actions of the previous packs that are meant to go |
 | `retired_languages` | Optional. Languages of the previous packs that are meant to go. None may also be in `languages` |
 
-Each language has a file such as [example/translations/en.json](example/translations/en.json), with its words for `more` and `back`, `titles` for `home` and each other menu, and `labels` for each menu and action. legacy/pack_format.py describes the packs.
+Each language has a file such as [example/translations/en.json](example/translations/en.json), with its words for `more` and `back`, `titles` for `home` and each other menu, and `labels` for each menu and action. With `main_menu_key`, it also needs `main_menu`, which follows the same rules as `more` and `back`, and is otherwise ignored. legacy/pack_format.py describes the packs.
 
 **The gateway has to check the values that it inserts.** This command only allows for their size in bytes. A customer's name with `2 Balance` on a line of its own would look like a choice, and a label that's only a value is blank if that value is empty. A title may have line breaks, so it can imitate a choice too, and any text may have direction marks. Neither is refused.
 
 ## How sure it is
 **Proved**
-- The tree that packs are checked against has the menu file's limits, languages, choices, pins, `resplit`, `reassigned`, and retired actions and languages, all of them and no others. The proof starts from the decoded JSON.
+- The tree that packs are checked against has the menu file's limits, languages, choices, `main_menu_key`, pins, `resplit`, `reassigned`, and retired actions and languages, all of them and no others. The proof starts from the decoded JSON.
 - Packs are saved once, with one for each listed language, and each has passed the checks below against that tree. The only code that writes files adds a file named for each language, and never asks to replace a folder. What goes into those files is only tested.
-- Given the sizes of a menu's lines and the screens that its pins need, the split that's chosen fits and keeps those pins. No split is found only if none exists. Working out those sizes and screens is only tested.
-- Given those, and a list of previous routes, no other choice of splits for the whole tree that fits, keeps the pins and leaves the `resplit` menus as they would be with no previous pack keeps more of the routes that don't press 0. Within one menu, no split that keeps as many has fuller early screens. Handing it the language's routes and the `resplit` menus, settling a menu before those below it, and turning the splits into screens are only tested.
+- Given the sizes of a menu's lines and the screens that its pins need, the split that's chosen fits and keeps those pins. No split is found only if none exists. Working out those sizes and screens is only tested, as is holding a choice with the main menu key on the first screen.
+- Given those, and a list of previous routes, no other choice of splits for the whole tree that fits, keeps the pins and leaves the `resplit` menus as they would be with no previous pack keeps more of the routes that don't press 0 or go by way of the main menu line. Within one menu, no split that keeps as many has fuller early screens. Handing it the language's routes and the `resplit` menus, settling a menu before those below it, and turning the splits into screens are only tested.
 - No allowed values make a text longer than the size that's counted for it.
 - No label's own words have a line break, of any kind that Unicode has. That doesn't cover the values that are inserted on the phone.
 - With `--previous`, each language whose previous pack was read is compared with it before anything is saved, or is in `retired_languages` and is named in the report as dropped. Either way, the walker found that same language inside the pack. That the bytes come from the previous folder's file of that name is only tested.
@@ -84,7 +89,9 @@ Those last six start from the walker's lists of the previous pack's routes, ways
 - Every screen fits the menu file's limit, whatever values within the file's limits are inserted.
 - Each pinned sequence reaches its action.
 - Each action of the tree can be reached.
-- Back undoes any key that led to a screen, and the first screen has no Back.
+- Back undoes any key that led to a screen, other than Back itself and the main menu line, and the first screen has no Back.
+- With `main_menu_key`, every screen but the first ends with Back and then the main menu line, in its own label. Its key leads straight to the first screen, and no other line on its screen has that key.
+- No other line but Back leads to the first screen. So that screen has no main menu line, and nor does a pack without `main_menu_key`.
 - A menu's screens have its title, and all of its choices in order and no others. Each choice has its own key and label, and starts its own action or opens its own menu. More and Back have their own labels.
 - No key starts an action other than the one whose label is beside it.
 
@@ -95,5 +102,6 @@ Those rules are about the pack before it's encoded, so the old walker also plays
 - That the written packs show the right words, and that the whole command refuses only what's impossible. test/random_menus.py compares it with a search of every split.
 - That the written packs have the best layout, ties included, and that steering never causes a refusal for lack of room. test/random_steering.py compares them with a search of every layout of the whole tree.
 - That the walker lists every route, way back and help screen, that an action is called gone only if it is, and the rest of the report's wording and order. test/random_changes.py predicts the whole report or the refusal, for random changes to packs of the older writer, and random consent to them. It also presses every sequence of keys on both packs, and checks that none changes its action without a warning, unless it opens a screen that's gone. If that screen's keys now start an action, they or a route through them have to be in the report.
+- That the report and the packs are as they were before there was a `main_menu_key`, if it isn't given. Besides the tests, 300 random menus were compared by hand with the earlier build's output.
 - That a kill, a power cut, a failing disk or a second run leaves all of the packs or none, and that the previous packs stay as they were.
-- Size: 24,000 actions in two languages, in menus of up to 40 choices, take about 4 seconds. test/large.py also changes one of those actions, every Back, every label and every action, and checks the report. A single menu's cost grows with the square of its length: measured by hand, in two languages, 5,000 choices took 2 seconds and 300 MB, and 24,000 took 43 seconds and 6 GB. With `--previous`, those took 6 seconds and 600 MB, and 155 seconds and 13 GB. Steering also takes longer the more choices fit on a screen. If `screen_bytes` goes from 160 to 65,535, menus of 40 choices take no longer, but one of 2,000 takes 26 seconds, and one of 5,000 takes over 5 minutes.
+- Size: 24,000 actions in two languages, in menus of up to 40 choices, take about 4 seconds, or 6 with a main menu key. test/large.py also changes one of those actions, every Back, every label and every action, adds and drops a main menu key, and checks the report. A single menu's cost grows with the square of its length: measured by hand, in two languages, 5,000 choices took 2 seconds and 300 MB, and 24,000 took 43 seconds and 6 GB. With `--previous`, those took 6 seconds and 600 MB, and 155 seconds and 13 GB. Steering also takes longer the more choices fit on a screen. If `screen_bytes` goes from 160 to 65,535, menus of 40 choices take no longer, but one of 2,000 takes 26 seconds, and one of 5,000 takes over 5 minutes.
