@@ -41,7 +41,7 @@ pub type Approved {
   // Back undoes any key that led to a screen, other than Back itself and the main menu line.
   claim every from, screen in @pack.screens {
     every choice in screen.choices {
-      if not is_way_back(from, choice.key, @tree) and choice.jump is :screen(to) {
+      if leads_on(from, choice, @tree) and choice.jump is :screen(to) {
         @pack.press(to, back_key) == :screen(from)
       }
     }
@@ -153,15 +153,16 @@ fn reaches_all(candidate: Pack, actions: [Text], routes: [Route]) -> Bool {
   true
 }
 
-fn is_way_back(from: Size, key: Text, tree: Tree) -> Bool {
-  key == back_key or (from > 0 and key == tree.main_menu_key)
+// Whether this choice of the screen `from` is neither Back nor the main menu line.
+spec fn leads_on(from: Int, choice: Choice, tree: Tree) -> Bool {
+  choice.key != back_key and (from == 0 or choice.key != tree.main_menu_key)
 }
 
 fn backs_return(candidate: Pack, tree: Tree) -> Bool {
   claim if result {
     every from, screen in candidate.screens {
       every choice in screen.choices {
-        if not is_way_back(from, choice.key, tree) and choice.jump is :screen(to) {
+        if leads_on(from, choice, tree) and choice.jump is :screen(to) {
           candidate.press(to, back_key) == :screen(from)
         }
       }
@@ -170,7 +171,8 @@ fn backs_return(candidate: Pack, tree: Tree) -> Bool {
 
   for from, screen in candidate.screens {
     for choice in screen.choices {
-      if not is_way_back(from, choice.key, tree) and choice.jump is :screen(to) {
+      is_way_back = choice.key == back_key or (from > 0 and choice.key == tree.main_menu_key)
+      if not is_way_back and choice.jump is :screen(to) {
         if candidate.press(to, back_key) != :screen(from) { return false }
       }
     }

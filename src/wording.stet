@@ -4,7 +4,7 @@ import ./pack { Choice, Pack, back_key, more_key }
 import ./translations { Translation }
 
 // Whether the choice is one of the menu's own, and not More, Back or the main menu line.
-fn is_item(choice: Choice) -> Bool {
+spec fn is_item(choice: Choice) -> Bool {
   choice.key != more_key and choice.key != back_key and choice.jump != :screen(0)
 }
 
@@ -43,7 +43,10 @@ pub fn shows_menu(pack: Pack, first: Size, menu: Menu, words: Translation) -> Bo
     invariant shows(pack, first, menu, 0, words) == shows(pack, index, menu, from, words)
 
     screen = pack.screens.get(index) else return false
-    end = from + screen.choices.count(choice => is_item(choice))
+    end = from + screen.choices.count(choice => {
+      choice.key != more_key and choice.key != back_key and choice.jump != :screen(0)
+    })
+
     if end == from or end > menu.items.size { return false }
     if words.titles.get(menu.name) != screen.title { return false }
     for at in from..end {
