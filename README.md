@@ -67,23 +67,36 @@ Each language has a file such as [example/translations/en.json](example/translat
 **The gateway has to check the values that it inserts.** This command only allows for their size in bytes. A customer's name with `2 Balance` on a line of its own would look like a choice, and a label that's only a value is blank if that value is empty. A title may have line breaks, so it can imitate a choice too, and any text may have direction marks. Neither is refused.
 
 ## How sure it is
-**Proved**
-- The tree that packs are checked against has the menu file's limits, languages, choices, `main_menu_key`, pins, `resplit`, `reassigned`, and retired actions and languages, all of them and no others. The proof starts from the decoded JSON.
+**Proved of the packs**
+- The menu tree has all that the menu file lists, and nothing else: its limits, languages, choices, `main_menu_key`, pins, `resplit`, `reassigned`, and retired actions and languages. Decoding the JSON is only tested.
 - Packs are saved once, with one for each listed language, and each has passed the checks below against that tree. The only code that writes files adds a file named for each language, and never asks to replace a folder. What goes into those files is only tested.
-- Given the sizes of a menu's lines and the screens that its pins need, the split that's chosen fits and keeps those pins. No split is found only if none exists. Working out those sizes and screens is only tested, as is holding a choice with the main menu key on the first screen.
-- Given those, and a list of previous routes, no other choice of splits for the whole tree that fits, keeps the pins and leaves the `resplit` menus as they would be with no previous pack keeps more of the routes that don't press 0 or go by way of the main menu line. Within one menu, no split that keeps as many has fuller early screens. Handing it the language's routes and the `resplit` menus, settling a menu before those below it, and turning the splits into screens are only tested.
 - No allowed values make a text longer than the size that's counted for it.
 - No label's own words have a line break, of any kind that Unicode has. That doesn't cover the values that are inserted on the phone.
-- With `--previous`, each language whose previous pack was read is compared with it before anything is saved, or is in `retired_languages` and is named in the report as dropped. Either way, the walker found that same language inside the pack. That the bytes come from the previous folder's file of that name is only tested.
+
+**Proved of the splits**
+- A menu's split fits and keeps its pins. If none is found, none exists.
+- No other layout of the whole tree that fits, and obeys the pins and `resplit`, keeps more of the previous routes. Routes that press 0 or go by way of the main menu line aren't counted.
+- Within one menu, no split that keeps as many routes has fuller early screens.
+
+These proofs take as given the size of each line, the screen that a pin or the main menu key needs a choice on, the previous routes, and the split that each `resplit` menu has to have. Working those out is only tested. So are settling a menu before those below it, and turning the splits into screens.
+
+**Proved of the comparison with `--previous`**
+- Before anything is saved, each previous pack is compared with its language's new one, or else that language is in `retired_languages` and gets a line in the report. Either way, the pack's name matches the language inside it.
 - No pack is written until the whole report has been printed, however the run ends.
-- The report has a line for each previous route whose keys no longer reach its action with the last of them, and no other route counts as changed. The line is marked `WRONG ACTION` or `accepted` if, and only if, those keys now start another action. That it's under its own language's heading is only tested.
-- The report has a line for each previous way back that has changed and whose screen isn't gone, and no other counts as changed. The line is marked `WRONG ACTION` or `accepted` if, and only if, that key now starts an action. Its heading, and the destination that it names, are only tested.
-- The report has a line for each previous help screen whose keys now start an action, and no other counts as taken over. Its heading, and the action that it names, are only tested.
-- Each of those lines that's about another action is marked `accepted` if an entry of `reassigned` covers it, and otherwise `WRONG ACTION`.
-- No packs are saved if a previous route, a way back whose screen isn't gone, or a help screen's keys would start another action in that language, unless an entry of `reassigned` covers it. That the report is then printed, and that accepted lines refuse nothing, are only tested.
+- The report has a line for each of these, and counts nothing else as a change:
+  - a route whose keys no longer reach its action with the last of them
+  - a way back that has changed, unless its screen is gone
+  - a help screen whose keys now start an action
+- Such a line is marked `WRONG ACTION` if its keys now start another action, or `accepted` if an entry of `reassigned` covers that. Otherwise it has neither mark.
+- No packs are saved if any of those lines is a `WRONG ACTION`.
 - No pack is saved that can't reach an action of its previous pack, unless that action is retired. Nor are any saved if a retired language had an action that's neither in the menu tree nor retired.
 
-Those last six start from the walker's lists of the previous pack's routes, ways back and help screens, and those lists are only tested. What the walker says of the new pack's routes is checked against the pack on every comparison, and a disagreement stops the program.
+These proofs have limits:
+- They cover only the files whose names end in `.pack`. A pack named `sw.PACK` isn't read, so nothing protects its routes or its language.
+- Keys that go back and then on to an action, such as `3*98*0*2`, aren't a route. If that Back now leads to another menu, it's reported as `changed`, and they may start another action without your consent.
+- Reading each previous pack, and the walker's lists of its routes, ways back and help screens, are only tested. What the walker says of the new pack's routes is checked on every comparison, and a disagreement stops the program.
+- The report's wording is only tested, apart from those two marks. So is putting each line under its own language.
+- That a run refused for a wrong action still prints its report, and that accepted lines refuse nothing, are only tested.
 
 **Checked on every pack before it's written** (src/rules.stet, src/wording.stet). It's proved that a pack which passes keeps these rules. A failure here would be a bug, and stops the program.
 - Every screen fits the menu file's limit, whatever values within the file's limits are inserted.
@@ -95,7 +108,7 @@ Those last six start from the walker's lists of the previous pack's routes, ways
 - A menu's screens have its title, and all of its choices in order and no others. Each choice has its own key and label, and starts its own action or opens its own menu. More and Back have their own labels.
 - No key starts an action other than the one whose label is beside it.
 
-Those rules are about the pack before it's encoded, so the old walker also plays the bytes, and checks the sizes and the pins again. The rules and their checks share `Pack.press`, which says what a key does, and is only tested against the walker.
+Those rules are about the pack before it's encoded, so the old walker also plays the bytes, and checks the sizes and the pins again. These rules and the comparison's proofs all rely on `Pack.press` to say what a key does, and that's only tested against the walker.
 
 **Only tested**
 - Reading the files, turning each language's file into its titles and labels, encoding packs, and all of the Python.
