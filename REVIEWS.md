@@ -31,3 +31,27 @@ Each of these was tried. The first five are gaps that README.md or NOTES.md name
 - Odd keys, pins, limits and labels; action names that are empty or have NUL, line breaks or 70,000 bytes; repeated JSON fields; a byte order mark; Latin-1; menus 100 deep, and 300, which are refused.
 - A pack cut short, a menu file from a pipe, a closed standard output, `--out` at or inside the previous folder, and four runs at once to one folder, of which one won.
 - 24,000 actions in two languages: 2 seconds with every route pinned, and 5 with every route reassigned to one action.
+
+## 2027-01-07, at 710c1a5
+No new bug was found. This review looked where the one above didn't: at a series of releases, the command line, the Python process and the older tools. The code hasn't changed since then, so its two bugs are still open.
+
+### For the owner to decide
+Each of these was tried, and none breaks a stated rule. The first three can send a customer to the wrong action.
+- **A key can get a new action without consent if that takes two releases.** In one, retire `order_cheques` at key 4, which is reported as `changed`. In the next, give 4 to a loan. That prints only `new: 4 reaches loan`, and exits 0, even if the first was out for only a day. Only the last packs are compared. Should a key that was freed need consent when it's used again?
+- **Labels aren't compared, with the previous pack or with each other.** If a translation swaps the labels of `send_money` and `buy_airtime`, the report says "2 of 2 routes kept" and nothing else. Two different actions with the same label on one screen are written too. Should either be reported?
+- **If `--previous` is given twice, the first folder is ignored.** With all three packs in the first and only the French one in the second, swapping two actions in English and Swahili exits 0. The only hint is "no previous pack", as for a new language, and a pack that's missing from the folder gets the same. The last `--out` wins too. Should a repeated option be refused, and a new language have to be named?
+- **An action may be both in the tree and in `retired`,** with no warning. If a later edit drops it by mistake, that's only a `changed` line. A language in both of its lists is refused.
+- **A submenu named `home` gets the first screen's title.** A "Home loans" menu with that name opens under "Hello {name}". NOTES.md says that menus with one name share their words, but this name is one that the bank didn't choose.
+- **The older tools let some mistakes through.** The writer exits 0 when it shows a declared value `{first-name}` as plain words, turns `"action": 0` into a jump to the first screen, or keeps only the last of two screens with one name. A key that's a number, or a `screen_bytes` of 70,000, gives a traceback. The walker's command can't press a `*` key, so it refuses the route `**2` that it lists. The comparison handles that key correctly.
+
+### What else was tried
+- 400 random histories of six releases in three languages, each compared with the last packs written, while choices, labels, `screen_bytes`, `resplit` and the main menu key changed. 2,359 releases were written, 423 of them only after consent. These all held:
+  - Screens fitted, and the counts of kept routes were right.
+  - No sequence of up to five keys started different actions in two languages.
+  - Copying the `WRONG ACTION` lines into `reassigned` always got the packs, and changed only the marks.
+  - Taking `resplit` out afterwards changed nothing, and naming every menu in it gave the same packs as no `--previous`.
+  - A language's pack and report were the same when it was built alone.
+- 3,000 previous packs with damaged bytes and a correct checksum. Each gave exit 2 or was compared, and none panicked. Also older packs with no actions, an action on 0, `*` and `#` keys, and pages that each start again at 1.
+- Options in any order, empty and odd paths, five umasks, an empty environment, Python's own variables, a link to the command, and a missing main.foreign. Only a limit of 100 KB on file size (`ulimit -f`) made it panic, in its first call to Python, with nothing written. 2 MB was enough.
+- While a long report waited for its reader: a pause of over a minute, four kinds of signal, the previous pack emptied, and a folder or a link appearing at `--out`. Each left all of the packs or none. A signal leaves a hidden `.partial-tree-of-` folder beside `--out`, which the next run to that name removes.
+- 24,000 actions in 22 languages took 9 seconds, or 23 with `--previous`, in under 200 MB. Menus 250 deep took 4 seconds and 1 GB with `--previous`.
