@@ -658,6 +658,25 @@ test "the language inside a previous pack has to be exactly its file's name" wit
   })
 }
 
+fn misnamed(name: Str) -> Text {
+  "the previous {name} is a pack, but isn't named LANGUAGE.pack"
+}
+
+test "a previous pack whose name doesn't end in .pack stops the run" with scenarios {
+  with_example(() => {
+    name = each("sw.PACK", "sw.pak", "sw", "swahili", "sw.pack.bak")
+    write_previous("en", "1=buy_airtime 2=send_money")
+    write_file("old/{name}", packed("1=send_money 2=buy_airtime", "sw").encode())
+    write_menu(
+      each(`"languages": ["en", "sw"],`, `"languages": ["en"],`)
+        + `"choices": [{ "key": "1", "action": "buy_airtime" },`
+        + `{ "key": "2", "action": "send_money" }]`
+    )
+
+    expect_failure("{write_new} --previous old", 2, misnamed(name))
+  })
+}
+
 test "previous packs that can't be compared stop the run" with scenarios {
   with_example(() => {
     expect_failure("{write_new} --previous old", 2, `"old": no such file or folder`)
