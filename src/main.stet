@@ -72,12 +72,28 @@ fn build(tree: Tree, language: Name, folder: Path, previous: [u8]?) -> (Approved
   (rehearsal.rehearse(candidate, tree, words), survey)
 }
 
+fn path_in(folder: Path, name: Str) -> Path { "{folder}/{name}" }
+
+// Whether this was found not to be a plain file, or else not to begin as a pack does.
+spec fn is_no_pack(path: Path) -> Bool {
+  is_no_file = any io.stat(seen) returned found {
+    seen == path and found is some(stat) and stat.kind is not :file
+  }
+
+  is_no_file or any io.File.read_exact(file, at, size) returned start {
+    file.name == path.display() and at == 0 and size == 4 and start != "MPK1".bytes
+  }
+}
+
 // Each language's pack in a folder.
 fn read_packs(folder: Path) -> Map<Text, List<u8>> {
-  // None is skipped.
+  // None is skipped, whatever its name.
   claim if succeeds {
     last io.list_names returned names and every name in names {
-      if name.strip_suffix(".pack") is some(language) { result.has(language) }
+      match name.strip_suffix(".pack") {
+        some(language) => result.has(language)
+        none => is_no_pack(path_in(folder, name))
+      }
     }
   }
 
@@ -85,7 +101,8 @@ fn read_packs(folder: Path) -> Map<Text, List<u8>> {
 
   var packs = Map<Text, List<u8>>()
   for name in names {
-    if name.strip_suffix(".pack") is some(language) { packs[language] = read("{folder}/{name}") }
+    path = path_in(folder, name)
+    if name.strip_suffix(".pack") is some(language) { packs[language] = read(path) }
   }
 
   if packs.is_empty() { fail Failure.unreadable("the previous folder has no packs") }

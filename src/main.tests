@@ -1,8 +1,8 @@
 // These tests run the real main, and the real Python walker, on a simulated machine.
 import json
 import server/scenarios {
-  CommandResult, check_all_or_nothing, check_concurrent, read_file_bytes, remove_file, run_command,
-  write_file,
+  CommandResult, check_all_or_nothing, check_concurrent, main_host, read_file_bytes, remove_file,
+  run_command, write_file,
 }
 import ./helpers { packed }
 import ./pack { Choice, Screen }
@@ -674,6 +674,32 @@ test "a previous pack whose name doesn't end in .pack stops the run" with scenar
     )
 
     expect_failure("{write_new} --previous old", 2, misnamed(name))
+  })
+}
+
+test "a file in the previous folder is a pack just if it begins with MPK1" with scenarios {
+  with_example(() => {
+    name = each(".sw", "notes.txt", "en.pack~", "sw.pack ", "pack", "ሰ")
+    contents = each("MPK1", "MPK1 and no more", "", "MPK", "MPK2", "mpk1", " MPK1")
+    write_previous("en", "1=balance")
+    write_file("old/{name}", contents)
+    write_file("old/archive/sw.pack", packed("1=send_money", "sw").encode())
+    write_menu(`"languages": ["en"],` + balance_menu)
+    if contents.starts_with("MPK1") {
+      expect_failure("{write_new} --previous old", 2, misnamed(name))
+    } else {
+      expect_report("en: 1 screen, 1 of 1 routes kept\n")
+    }
+  })
+}
+
+test "a file in the previous folder that can't be read stops the run" with scenarios {
+  with_example(() => {
+    write_previous("en", "1=balance")
+    write_file("old/notes.txt", "Released in December.")
+    main_host().edit_disk(disk => { disk.denied = ["old/notes.txt"] })
+    write_menu(`"languages": ["en"],` + balance_menu)
+    expect_failure("{write_new} --previous old", 2, `"old/notes.txt": access is denied`)
   })
 }
 
