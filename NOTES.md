@@ -15,6 +15,7 @@
 9. No other layout that fits, and obeys the bank's pins and `resplit`, keeps more of the previous routes that don't press 0 or go by way of the main menu line.
 10. No packs are written in which a previous route starts another action, unless the bank has accepted that by name. The same goes for a way back whose screen isn't gone, and for the keys of a help screen, which is one with no action on or below it.
 11. Wherever a screen shows the main menu line, its key takes me straight to the first screen, in every language.
+12. Every pack in the previous folder that the bank gives is compared, or is reported as dropped, or else no packs are written.
 
 ## Other rules
 - A choice has the same key on whichever screen it lands, and that key works only on the screen that shows it. So a split can add or remove a More, but never makes a key mean another choice.
@@ -38,5 +39,6 @@
 - A wrong action is refused after every other refusal, but before the `--out` folder is looked at. If its report can't be printed, the exit code is 3.
 - A retired language may be any text, and is ignored if it has no previous pack. If it has one, that pack has to be readable.
 - A previous pack that's damaged or misnamed gives exit code 2, even if its language is in neither of the menu file's lists.
+- In the previous folder, a link counts as what it leads to. One that's broken or leads out of that folder can't be read, whatever its name. A pipe, a socket or a device is ignored, unless its name ends in `.pack`.
 - The report is printed before the packs are saved, and if it can't be, none are. The save can still fail after that, so go by the exit code.
 - A run stops at the first problem that it finds.

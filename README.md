@@ -38,7 +38,9 @@ No choice can share a screen with that line and have its key. So the packs are r
 
 A language that has a previous pack has to be in `languages` or `retired_languages`, or the packs are refused. A retired one gets only the line `sw: dropped, with all of its routes`, and each of its actions has to be in the menu tree or in `retired`. To rename a language, retire the old name and list the new one. **A renamed language's routes and ways back aren't compared,** so pin the routes that matter.
 
-The folder after `--out` has to be new. Leave out `--previous` if there are no packs yet. Each previous pack has to be named for exactly the language inside it, as `fr.pack` is for `fr`. The exit code is 1 if the packs are refused, 2 if the command line is wrong or an input can't be read or is misnamed, and 3 if the report or the packs can't be written.
+The folder after `--out` has to be new. Leave out `--previous` if there are no packs yet. The exit code is 1 if the packs are refused, 2 if the command line is wrong or an input can't be read or is misnamed, and 3 if the report or the packs can't be written.
+
+A file in the previous folder is a pack if it begins with `MPK1`, or if its name ends in `.pack`. Each has to be named for exactly the language inside it, as `fr.pack` is for `fr`, so `fr.PACK` or a backup such as `fr.pack.bak` stops the run. So does any file there that can't be read. **Other files, and other folders, are ignored,** so nothing protects a pack that's in a subfolder or a zip file, or that has lost both its name and its first bytes.
 
 The walker plays a pack as a phone would:
 
@@ -81,6 +83,7 @@ Each language has a file such as [example/translations/en.json](example/translat
 These proofs take as given the size of each line, the screen that a pin or the main menu key needs a choice on, the previous routes, and the split that each `resplit` menu has to have. Working those out is only tested. So are settling a menu before those below it, and turning the splits into screens.
 
 **Proved of the comparison with `--previous`**
+- Each file in the previous folder is read as a pack, or was seen not to begin with `MPK1`, or else nothing is saved.
 - Before anything is saved, each previous pack is compared with its language's new one, or else that language is in `retired_languages` and gets a line in the report. Either way, the pack's name matches the language inside it.
 - No pack is written until the whole report has been printed, however the run ends.
 - The report has a line for each of these, and counts nothing else as a change:
@@ -92,7 +95,7 @@ These proofs take as given the size of each line, the screen that a pin or the m
 - No pack is saved that can't reach an action of its previous pack, unless that action is retired. Nor are any saved if a retired language had an action that's neither in the menu tree nor retired.
 
 These proofs have limits:
-- They cover only the files whose names end in `.pack`. A pack named `sw.PACK` isn't read, so nothing protects its routes or its language.
+- They cover only what's directly in the previous folder. That other files there stop nothing is only tested.
 - Keys that go back and then on to an action, such as `3*98*0*2`, aren't a route. If that Back now leads to another menu, it's reported as `changed`, and they may start another action without your consent.
 - Reading each previous pack, and the walker's lists of its routes, ways back and help screens, are only tested. What the walker says of the new pack's routes is checked on every comparison, and a disagreement stops the program.
 - The report's wording is only tested, apart from those two marks. So is putting each line under its own language.

@@ -85,6 +85,12 @@ spec fn is_no_pack(path: Path) -> Bool {
   }
 }
 
+// Only a plain file is opened, since a pipe would be waited on. A broken link can't be read.
+fn is_pack(path: Path) -> Bool {
+  stat = io.stat(path) else fail io.error(path, :missing)
+  stat.kind is :file and io.open(path).read_exact(0, pack.magic.size) == pack.magic
+}
+
 // Each language's pack in a folder.
 fn read_packs(folder: Path) -> Map<Text, List<u8>> {
   // None is skipped, whatever its name.
@@ -102,7 +108,14 @@ fn read_packs(folder: Path) -> Map<Text, List<u8>> {
   var packs = Map<Text, List<u8>>()
   for name in names {
     path = path_in(folder, name)
-    if name.strip_suffix(".pack") is some(language) { packs[language] = read(path) }
+    if name.strip_suffix(".pack") is some(language) {
+      packs[language] = read(path)
+    } else {
+      is_misnamed = is_pack(path) catch e { fail Failure.unreadable("{e}") }
+      if is_misnamed {
+        fail Failure.unreadable("the previous {name} is a pack, but isn't named LANGUAGE.pack")
+      }
+    }
   }
 
   if packs.is_empty() { fail Failure.unreadable("the previous folder has no packs") }

@@ -2,6 +2,7 @@
 import crc
 import ./template { ByteLimit, Piece, Template }
 
+pub const magic: [u8] = "MPK1"  // Every pack begins with this.
 pub const more_key = "98"
 pub const back_key = "0"
 
@@ -94,7 +95,7 @@ pub fn Pack.leads_to(self, keys: [Text], action: Str) -> Bool {
 }
 
 pub fn Pack.encode(self) -> List<u8> {
-  var out = copy "MPK1".bytes
+  var out = copy magic
   put_string(edit out, @language)
   out.put_be16(@screen_bytes)
   out.put_be32(u32(@screens.size))

@@ -40,6 +40,22 @@ expect_text out 'Karibu Amina'
 
 expect_exit 3 "$PROGRAM" "$example/menu.json" "$example/translations" --out new
 
+# In the previous folder, a pipe isn't waited on, and a link counts as what it leads to.
+cp -R old cluttered
+mkfifo cluttered/pipe
+mkdir cluttered/archive
+ln -s archive cluttered/latest
+set -- "$PROGRAM" "$example/menu.json" "$example/translations" --previous cluttered --out
+expect_exit 0 "$@" uncluttered
+
+# A link to a pack, to nothing or out of the folder stops the run.
+for target in en.pack nothing ../new/sw.pack; do
+  ln -sf "$target" cluttered/linked
+  expect_exit 2 "$@" unwritten
+  expect_text err linked
+  [ ! -s out ] && [ ! -e unwritten ] || { echo "a link to $target was skipped"; exit 1; }
+done
+
 # An action keeps the name that it had in the older writer's pack.
 mkdir renamed renamed/old renamed/translations
 for file in menu.json old-screens-en.json translations/en.json translations/fr.json \
