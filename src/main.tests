@@ -716,6 +716,25 @@ test "previous packs that can't be compared stop the run" with scenarios {
   })
 }
 
+test "an option that's given twice is a wrong command line" with scenarios {
+  with_example(() => {
+    write_previous("en", "1=send_money 2=balance")
+    write_file("french/fr.pack", packed("1=balance", "fr").encode())
+    write_menu(`"languages": ["en", "fr"],` + bills_menu)
+    (options, repeated) = each(
+      ("--out new --previous old --previous french", "--previous"),
+      ("--previous=french --out new --previous french", "--previous"),
+      ("--out other --out new", "--out"),
+      ("--out new --out=new", "--out"),
+    )
+
+    ran = run_command("menu.json words {options}")
+    expect ran.exit_code == 2 and ran.stdout == ""
+    expect ran.stderr.contains("{repeated} was given twice")
+    expect read_file_bytes("new/en.pack") is none and read_file_bytes("other/en.pack") is none
+  })
+}
+
 test "a folder that's already there is left alone" with scenarios {
   with_example(() => {
     expect_failure("menu.json words --out words", 3, "words: it already exists")
