@@ -38,7 +38,7 @@ No choice can share a screen with that line and have its key. So the packs are r
 
 A language that has a previous pack has to be in `languages` or `retired_languages`, or the packs are refused. A retired one gets only the line `sw: dropped, with all of its routes`, and each of its actions has to be in the menu tree or in `retired`. To rename a language, retire the old name and list the new one. **A renamed language's routes and ways back aren't compared,** so pin the routes that matter.
 
-The folder after `--out` has to be new. Leave out `--previous` if there are no packs yet. The exit code is 1 if the packs are refused, 2 if the command line is wrong or an input can't be read or is misnamed, and 3 if the report or the packs can't be written.
+The folder after `--out` has to be new. Leave out `--previous` if there are no packs yet. Neither option may be given twice. The exit code is 1 if the packs are refused, 2 if the command line is wrong or an input can't be read or is misnamed, and 3 if the report or the packs can't be written.
 
 A file in the previous folder is a pack if it begins with `MPK1`, or if its name ends in `.pack`. Each has to be named for exactly the language inside it, as `fr.pack` is for `fr`, so `fr.PACK` or a backup such as `fr.pack.bak` stops the run. So does any file there that can't be read. **Other files, and other folders, are ignored,** so nothing protects a pack that's in a subfolder or a zip file, or that has lost both its name and its first bytes.
 

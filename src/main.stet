@@ -349,7 +349,7 @@ fn run(options: Options) {
 }
 
 fn main() -> u8 {
-  options = cli.read<Options>("menupacks") catch e { return cli.report(e) }
+  options = cli.read<Options>("menupacks", reject_repeats: true) catch e { return cli.report(e) }
   run(options) catch failure {
     return match failure {
       :refused(message) => io.report(1, "menupacks: refused: {system.unquoted_line(message)}")
