@@ -73,6 +73,17 @@ test "a translation that pushes a pinned choice off its screen is refused" with 
   })
 }
 
+test "two choices of one menu can't look alike, even on different screens" with scenarios {
+  with_example(() => {
+    write_file("words/sw.json", swahili.replace("Kodi ya nyumba", "Maji"))
+    expect_failure(
+      write_new,
+      1,
+      "refused: sw: pay_water and pay_rent have the same label in menu bills",
+    )
+  })
+}
+
 test "a wrong menu file is refused" with scenarios {
   with_example(() => {
     write_file("menu.json", menu_file.replace(`"key": "5"`, `"key": "1"`))
