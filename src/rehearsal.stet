@@ -7,6 +7,7 @@ import ./walker { Walker }
 
 // The layout refuses whatever can't be kept, so a pack that fails here shows a bug, and panics.
 pub fn rehearse(candidate: Pack, tree: Tree, words: Translation) -> Approved {
+  proved require words.tells_apart(tree.home)
   claim if succeeds {
     result.pack == candidate and identical(result.tree, tree) and identical(result.words, words)
   }

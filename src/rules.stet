@@ -86,6 +86,9 @@ pub type Approved {
   // The screens show the menu tree, and each choice has the key, words and jump that belong to it.
   claim shows(@pack, 0, @tree.home, 0, @words)
 
+  // I can't mistake one choice of a menu for another, whichever of its screens they're on.
+  claim @words.tells_apart(@tree.home)
+
   // Nobody starts an action other than the one whose words they read beside the key.
   claim every from, screen in @pack.screens {
     every choice in screen.choices {
@@ -105,6 +108,7 @@ pub type Broken = too_long | limits | pin | unreachable | back | main_menu | wor
 
 // `routes` only suggest how to reach the actions, so nothing depends on their being right.
 pub fn approve(candidate: Pack, tree: Tree, words: Translation, routes: [Route]) -> Approved {
+  proved require words.tells_apart(tree.home)
   claim if succeeds {
     result.pack == candidate and identical(result.tree, tree) and identical(result.words, words)
   }

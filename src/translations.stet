@@ -27,6 +27,17 @@ spec fn is_one_line(pieces: [Piece]) -> Bool {
   }
 }
 
+// Whether, in this menu and in each one below it, choices with the same label have the same name.
+pub spec fn Translation.tells_apart(self, menu: Menu) -> Bool {
+  every item in menu.items {
+    is_apart = every other in menu.items {
+      if @labels.get(item.name()) == @labels.get(other.name()) { item.name() == other.name() }
+    }
+
+    is_apart and if item.target is :menu(inner) { @tells_apart(inner) }
+  }
+}
+
 pub data BadTranslation { reason: Text }
 
 data TranslationJson is Json {
@@ -38,6 +49,8 @@ data TranslationJson is Json {
 }
 
 pub fn parse(source: [u8], tree: Tree) -> Translation {
+  claim if succeeds { result.tells_apart(tree.home) }
+
   given = json.decode_strict<TranslationJson>(source) catch e {
     fail BadTranslation { reason: "{e}" }
   }
