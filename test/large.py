@@ -4,6 +4,7 @@
 import json
 import os
 import re
+import string
 import subprocess
 import sys
 import time
@@ -31,23 +32,30 @@ def nested(name, widths):
     ]
 
 
-def names(choices):
-    for choice in choices:
-        yield choice.get("action") or choice["menu"]
-        yield from names(choice.get("choices", []))
+def positions(choices):
+    """Yields each name, and its position in its menu."""
+    for at, choice in enumerate(choices):
+        yield choice.get("action") or choice["menu"], at
+        yield from positions(choice.get("choices", []))
+
+
+def long_label(at):
+    return f"A label of some {at:04}"
+
+
+def short_label(at):
+    return string.ascii_letters[at]
 
 
 def last_action(choices):
     return last_action(choices[-1]["choices"]) if "menu" in choices[-1] else choices[-1]
 
 
-def build(
-    choices, pins, *options, retired=(), reassigned=(), label="A label of some size", **fields
-):
+def build(choices, pins, *options, retired=(), reassigned=(), label=long_label, **fields):
     menu = {"screen_bytes": 160, "languages": LANGUAGES, "pins": pins, "choices": choices}
     menu.update(retired=retired, reassigned=dict(reassigned), **fields)
     Path("menu.json").write_text(json.dumps(menu))
-    texts = {name: label for name in ["home", *names(choices)]}
+    texts = {name: label(at) for name, at in [("home", 0), *positions(choices)]}
     for language in LANGUAGES:
         words = {"more": "More", "back": "Back", "main_menu": "Main menu"}
         words.update(titles=texts, labels=texts)
@@ -116,17 +124,17 @@ run("bushy", nested("m", [20, 30, 40]), {"100*100*98*103": "m_0_0_3"}, 24_000, b
 # Shorter labels would fit on far fewer screens, but every route is kept.
 choices = nested("m", [20, 30, 40])
 options = ["--previous", "bushy", "--out"]
-expect_report(build(choices, {}, *options, "shorter", label="A"), 24_000, 24_000, [])
+expect_report(build(choices, {}, *options, "shorter", label=short_label), 24_000, 24_000, [])
 
 # They also leave room for a main menu line. If it's dropped, each screen that had it is listed.
-keyed = build(choices, {}, *options, "keyed", label="A", main_menu_key="00")
+keyed = build(choices, {}, *options, "keyed", label=short_label, main_menu_key="00")
 expect_report(keyed, 24_000, 24_000, [])
 paths = sorted(pack_format.paths(pack_format.decode(Path("keyed/aa.pack").read_bytes())).items())
 lines = [
     f"  changed: {'*'.join(keys)}*00 went back to the first screen, and now has a wrong key"
     for _, keys in paths[1:]
 ]
-unkeyed = build(choices, {}, "--previous", "keyed", "--out", "unkeyed", label="A")
+unkeyed = build(choices, {}, "--previous", "keyed", "--out", "unkeyed", label=short_label)
 expect_report(unkeyed, 24_000, 24_000, lines)
 
 # Renaming every action needs an entry for each route.

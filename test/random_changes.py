@@ -313,7 +313,7 @@ def try_case(rng, folder, is_keyed):
         menu.update(main_menu_key=key, choices=rekeyed(tree, key), screen_bytes=70)
     (folder / "old").mkdir(parents=True)
     for language, label in LABELS.items():
-        texts = dict.fromkeys(["home", "m", *ACTIONS], label)
+        texts = {name: name[0] + label[1:] for name in ["home", "m", *ACTIONS]}
         words = {"more": "More", "back": "Back", "main_menu": "Top"}
         words.update(titles=texts, labels=texts)
         (folder / f"{language}.json").write_text(json.dumps(words))

@@ -68,7 +68,21 @@ def random_case(rng, is_keyed):
     if is_keyed:
         menu["main_menu_key"] = rng.choice(["00", rng.choice(tree)["key"]])
         menu["screen_bytes"] += 20
+    for words in translations.values():
+        while pair := next(look_alikes(words, "home", tree), None):
+            words["labels"][pair[1]] = text()
     return menu, translations
+
+
+def look_alikes(words, name, choices):
+    """Yields the names of each two choices of one menu that share a label, and that menu's."""
+    names = [c.get("action") or c["menu"] for c in choices]
+    for first, second in itertools.combinations(names, 2):
+        if first != second and words["labels"][first] == words["labels"][second]:
+            yield first, second, name
+    for choice in choices:
+        if "menu" in choice:
+            yield from look_alikes(words, choice["menu"], choice["choices"])
 
 
 def shown(menu, words, name, choices, has_more, has_back):

@@ -172,7 +172,7 @@ def try_case(rng, folder, is_keyed):
     (folder / "old").mkdir(parents=True)
     expected = {}
     for language in LANGUAGES:
-        texts = {name: "x" * rng.randint(1, 9) for name in MENUS + ACTIONS}
+        texts = {name: name[0] * rng.randint(1, 9) for name in MENUS + ACTIONS}
         words = {"more": "More", "back": "Back", "main_menu": "Top"}
         words.update(titles=texts, labels=texts)
         (folder / f"{language}.json").write_text(json.dumps(words))
