@@ -16,6 +16,7 @@
 10. No packs are written in which a previous route starts another action, unless the bank has accepted that by name. The same goes for a way back whose screen isn't gone, and for the keys of a help screen, which is one with no action on or below it.
 11. Wherever a screen shows the main menu line, its key takes me straight to the first screen, in every language.
 12. Every pack in the previous folder that the bank gives is compared, or is reported as dropped, or else no packs are written.
+13. No two choices of one menu have the same label, unless they have the same name.
 
 ## Other rules
 - A choice has the same key on whichever screen it lands, and that key works only on the screen that shows it. So a split can add or remove a More, but never makes a key mean another choice.
@@ -31,6 +32,7 @@
 - An action's name may be any text. A language's or a menu's is ASCII letters, digits, _ and -.
 - An action may be in several places in the tree. Menus and actions with the same name share their words.
 - Every title and label has to be translated and not blank. Spaces, direction marks and other characters that don't show count as blank. Unused translations are ignored.
+- Labels are compared as they're written, before values are inserted. More, Back and the main menu line aren't among a menu's choices, so their labels aren't compared with any other.
 - Only a title may have a line break, which is LF, U+0085, U+2028 or U+2029. No text may have another control character, whether it's ASCII or from U+0080 to U+009F, or a brace that isn't part of a value.
 - A previous route is kept if its keys reach the same action with the last of them, even if one of them now means Back or the main menu.
 - A screen of the previous pack is gone if its keys no longer lead to a screen. Which menu that screen now shows doesn't matter.

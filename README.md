@@ -66,6 +66,8 @@ The menu file is JSON, like [example/menu.json](example/menu.json).
 
 Each language has a file such as [example/translations/en.json](example/translations/en.json), with its words for `more` and `back`, `titles` for `home` and each other menu, and `labels` for each menu and action. With `main_menu_key`, it also needs `main_menu`, which follows the same rules as `more` and `back`, and is otherwise ignored. legacy/pack_format.py describes the packs.
 
+Two choices of one menu can't have exactly the same label, even on different screens, unless they have the same name. Choices of different menus may. **Labels that are only nearly the same, or that are swapped, aren't caught.**
+
 **The gateway has to check the values that it inserts.** This command only allows for their size in bytes. A customer's name with `2 Balance` on a line of its own would look like a choice, and a label that's only a value is blank if that value is empty. A title may have line breaks, so it can imitate a choice too, and any text may have direction marks. Neither is refused.
 
 ## How sure it is
@@ -73,6 +75,7 @@ Each language has a file such as [example/translations/en.json](example/translat
 - The menu tree has all that the menu file lists, and nothing else: its limits, languages, choices, `main_menu_key`, pins, `resplit`, `reassigned`, and retired actions and languages. Decoding the JSON is only tested.
 - Packs are saved once, with one for each listed language, and each has passed the checks below against that tree. The only code that writes files adds a file named for each language, and never asks to replace a folder. What goes into those files is only tested.
 - No allowed values make a text longer than the size that's counted for it.
+- No two choices of one menu have the same label, unless they have the same name. The check for that refuses no other labels.
 - No label's own words have a line break, of any kind that Unicode has. That doesn't cover the values that are inserted on the phone.
 
 **Proved of the splits**

@@ -62,7 +62,34 @@ pub fn parse(source: [u8], tree: Tree) -> Translation {
   }
 
   translation.add_menu(tree.home, given, tree)
+  translation.check_apart(tree.home)
   translation
+}
+
+// Refuses two choices of one menu that look alike, here or below.
+fn Translation.check_apart(self, menu: Menu) {
+  claim succeeds == @tells_apart(menu)
+
+  var names = Map<Template, Text>()
+  for at, item in menu.items {
+    invariant every done in menu.items[..at] {
+      @labels.get(done.name()) is some(label) and names.get(label) == done.name()
+    }
+
+    invariant every label, named in names {
+      any done in menu.items { done.name() == named and @labels.get(named) == label }
+    }
+
+    name = item.name()
+    first = names.get_or_insert(@label(name), name)
+    if first != name {
+      fail BadTranslation { reason: "{first} and {name} have the same label in menu {menu.name}" }
+    }
+  }
+
+  for item in menu.items {
+    if item.target is :menu(inner) { @check_apart(inner) }
+  }
 }
 
 fn Translation.add_menu(edit self, menu: Menu, given: TranslationJson, tree: Tree) {

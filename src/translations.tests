@@ -22,6 +22,23 @@ test "nothing may be left untranslated" {
   expect refusal(`"More"`, `" "`) == "the label of More is blank"
 }
 
+test "two choices of one menu can't have the same label, however it's spelled in JSON" {
+  expect refusal(`"Rent"`, each(`"Water"`, `"W\u0061ter"`))
+    == "pay_water and pay_rent have the same label in menu bills"
+  expect refusal(`"Balance"`, `"Pay bills"`) == "balance and bills have the same label in menu home"
+}
+
+test "a label may be nearly another's, or the same as a title, a way back or another menu's" {
+  label = each(`"water"`, `"Water "`, `"Water{name}"`, `"Pay bills"`, `"Back"`, `"Balance"`)
+  expect refusal(`"Rent"`, label) == "accepted"
+}
+
+test "one name may be in a menu twice, as an action or as a menu" {
+  twice =
+    menu_file.replace(`"action": "buy_airtime"`, each(`"action": "balance"`, `"action": "bills"`))
+  _ = parse(english, menus.parse(twice))
+}
+
 test "a label that's only a direction mark is blank" {
   expect refusal("Water", "\u{200f}") == "the label of pay_water is blank"
 }

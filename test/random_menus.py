@@ -147,8 +147,17 @@ def browse(walker, menu, words, name, choices, keys):
         keys = keys + ["98"]
 
 
-def is_accepted(seed, is_keyed):
-    menu, translations = random_case(random.Random(seed), is_keyed)
+def copy_label(rng, words):
+    """Gives one choice another's label. They may be in the same menu, or not."""
+    source, target = rng.choices(list(words["labels"]), k=2)
+    words["labels"][target] = words["labels"][source]
+
+
+def is_accepted(seed, is_keyed, has_copy):
+    rng = random.Random(seed)
+    menu, translations = random_case(rng, is_keyed)
+    if has_copy:
+        copy_label(rng, translations[rng.choice(LANGUAGES)])
     Path("menu.json").write_text(json.dumps(menu))
     for language, words in translations.items():
         Path(f"{language}.json").write_text(json.dumps(words))
@@ -163,6 +172,17 @@ def is_accepted(seed, is_keyed):
         seen.update(phrase for phrase in REFUSALS if phrase in run.stderr)
         return False
 
+    clashes = [
+        f"menupacks: refused: {language}: {first} and {second} have the same label in menu {name}\n"
+        for language, words in translations.items()
+        for first, second, name in look_alikes(words, "home", tree)
+    ]
+    if clashes:
+        assert (run.returncode, run.stdout) == (1, "") and not out.exists(), run
+        assert run.stderr in clashes, run
+        seen["same label"] += 1
+        return False
+
     assert run.returncode == 0, run
     for language, words in translations.items():
         data = (out / f"{language}.pack").read_bytes()
@@ -173,16 +193,18 @@ def is_accepted(seed, is_keyed):
         for keys, action in zip(pins, menu["pins"].values()):
             assert (keys, action) in walker.routes()
     seen["shared key"] += any(c["key"] == menu.get("main_menu_key") for c in tree)
+    labels = [list(words["labels"].values()) for words in translations.values()]
+    seen["shared label"] += any(len(set(each)) < len(each) for each in labels)
     return True
 
 
 REFUSALS = ["presses the main_menu_key", "which is the main_menu_key", "on the first screen"]
 seen = collections.Counter()
-for is_keyed, seeds in [(False, range(200)), (True, range(200, 400))]:
+for is_keyed, has_copy, first_seed in [(False, False, 0), (True, False, 200), (False, True, 400)]:
     accepted = 0
-    for seed in seeds:
+    for seed in range(first_seed, first_seed + 200):
         try:
-            accepted += is_accepted(seed, is_keyed)
+            accepted += is_accepted(seed, is_keyed, has_copy)
         except AssertionError as failure:
             failure.add_note(f"with seed {seed}")
             raise
@@ -191,4 +213,5 @@ for is_keyed, seeds in [(False, range(200)), (True, range(200, 400))]:
     assert 50 <= accepted <= 150, "the cases should try both outcomes"
 
 print(dict(seen))
-assert all(seen[kind] >= 5 for kind in [*REFUSALS, "shared key"]), "the cases should try each clash"
+KINDS = [*REFUSALS, "shared key", "same label", "shared label"]
+assert all(seen[kind] >= 5 for kind in KINDS), "the cases should try each clash"
