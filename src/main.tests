@@ -581,6 +581,14 @@ test "a wrong main menu key, a missing label and a pin by way of it are refused"
   })
 }
 
+test "a main menu label that ends in half an emoji is refused" with scenarios {
+  with_example(() => {
+    write_keyed(in_english + `"main_menu_key": "00",`)
+    write_file("words/en.json", keyed_words.replace("Main menu", `Menu \ud83c`))
+    expect_failure(write_new, 1, "refused: en: the label main_menu has half of a surrogate pair")
+  })
+}
+
 test "without a main menu key, its label changes no pack or report" with scenarios {
   with_example(() => {
     plain = run_command("menu.json words --out old")
