@@ -169,3 +169,33 @@ test "without a main menu key, its label is ignored" {
   label = each(`"Start"`, `""`, `"a\nb"`, `"{nom}"`, "null", "9")
   expect parse(with_main_menu(label), menus.parse(menu_file)).main_menu is none
 }
+
+// What a JSON string may have. `high` and then `low` make an emoji, and either is damage by itself.
+table Unit  | written: Str | shown: Str {
+  letter    | "u"          | "u"
+  backslash | `\\`         | `\`
+  digits    | "d83c"       | "d83c"
+  mark      | `\ufffd`     | "\u{fffd}"
+  high      | `\uD83C`     | "<high>"
+  low       | `\udfe0`     | "<low>"
+}
+
+test "each text reaches the screen whole, or is refused" (units: List<Unit>) {
+  place = each("Hello \{name}", "Water", "More", "Back", "Start")
+  source = with_main_menu(`"Start"`).replace(place, "?" + units.map(unit => unit.written).join(""))
+  meant = "?" + units.map(unit => unit.shown).join("").replace("<high><low>", "🏠")
+  tree = keyed_tree()
+  words = parse(source, tree) catch e {
+    expect meant.has('<') and e.reason.ends_with("has half of a surrogate pair")
+    return
+  }
+
+  texts = [
+    words.title("home"),
+    words.label("pay_water"),
+    words.more,
+    words.back,
+    words.main_menu_label(),
+  ]
+  expect texts.has([:words(meant)])
+}
