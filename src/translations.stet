@@ -109,6 +109,10 @@ fn read_main_menu(given: RawJson?, tree: Tree) -> Template? {
     fail BadTranslation { reason: "{subject} isn't text" }
   }
 
+  if given is some(raw) and json.has_lone_surrogate(raw.text()) {
+    fail BadTranslation { reason: "{subject} has half of a surrogate pair" }
+  }
+
   read_label(text, subject, tree)
 }
 
