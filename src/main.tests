@@ -84,6 +84,35 @@ test "two choices of one menu can't look alike, even on different screens" with 
   })
 }
 
+test "a title or a label that nothing uses stops nothing" with scenarios {
+  with_example(() => {
+    plain = run_command("menu.json words --out old")
+    leftovers = `"old_offer": null, "old_count": 5, "old_party": "Party \ud83c",`
+      + `"old_send": "Send money", "balance"`
+    write_file(
+      "words/en.json",
+      english.replace(`"balance"`, leftovers).replace(`"home"`, `"offers": null, "home"`),
+    )
+
+    expect run_command(write_new) == plain and plain.exit_code == 0
+    expect read_file_bytes("new/en.pack") == read_file_bytes("old/en.pack")
+  })
+}
+
+test "a null label that's used is named" with scenarios {
+  with_example(() => {
+    write_file("words/en.json", english.replace(`"Water"`, "null"))
+    expect_failure(write_new, 1, "refused: en: the label of pay_water isn't text")
+  })
+}
+
+test "a pin that appears twice is named" with scenarios {
+  with_example(() => {
+    write_file("menu.json", menu_file.replace(`"3*2"`, `"3*2": "pay_rent", "3*2"`))
+    expect_failure(write_new, 1, `refused: menu.json: "pins.3*2": appears twice`)
+  })
+}
+
 test "a wrong menu file is refused" with scenarios {
   with_example(() => {
     write_file("menu.json", menu_file.replace(`"key": "5"`, `"key": "1"`))
