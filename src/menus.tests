@@ -74,7 +74,33 @@ test "reassigned keys are digits joined by *, and are listed once" {
   expect refusal(`"values"`, reassigning("\"1\": \"a\", \"{dialed}\": \"a\""))
     == "reassigned has the keys \"{dialed}\", which aren't digits joined by *"
   expect refusal(`"values"`, reassigning(each(`"2*9": "a", "2*9": "a"`, `"2*9": "a", "2*9": "b"`)))
-    == `"reassigned.*, line 4": appears twice`
+    == `"reassigned.2*9": appears twice`
+}
+
+// Why a menu file is refused if this field has these entries.
+fn entries_refusal(field: Str, entries: Str) -> Text {
+  source = `{ "screen_bytes": 99, "languages": ["en"], "choices": [{ "key": "1", "action": "a" }],`
+    + "\"{field}\": \{ {entries} } }"
+  _ = parse(source) catch e { return e.reason }
+  "accepted"
+}
+
+fn expect_repeat_named(name: Str) {
+  (field, value) = each(("values", "9"), ("pins", `"a"`), ("reassigned", `"a"`))
+  entry = "{json.quote(name)}: {value}"
+  expect entries_refusal(field, "{entry}, {entry}") == "\"{field}.{name}\": appears twice"
+}
+
+test "any name that appears twice is given" (name: Text) { expect_repeat_named(name) }
+
+test "a long name that appears twice is given in full" {
+  expect_repeat_named("98*".repeat(99) + "1")
+}
+
+test "an entry whose value is wrong is named" {
+  field = each("values", "pins", "reassigned")
+  value = each("null", "0", `"\ud83c"`)
+  expect entries_refusal(field, "\"3*2\": {value}").starts_with("\"{field}.3*2\": ")
 }
 
 test "resplit names only menus of the tree" {

@@ -199,3 +199,74 @@ test "each text reaches the screen whole, or is refused" (units: List<Unit>) {
   ]
   expect texts.has([:words(meant)])
 }
+
+// JSON that no screen could show.
+const not_texts: List<Text> = [
+  "null",
+  "true",
+  "5",
+  "1e99999",
+  `["Water", "\ud83c"]`,
+  `{ "a": 1, "a": 2 }`,
+  "[".repeat(20_000) + "]".repeat(20_000),
+]
+
+// Each place that the example doesn't use. An action has no title, and the home menu has no label.
+fn expect_ignored(value: Str) {
+  (before, name) = each(
+    (`"home"`, "offers"),
+    (`"home"`, "pay_water"),
+    (`"balance"`, "old_offer"),
+    (`"balance"`, "home"),
+    (`"balance"`, `party \ud83c`),
+    (`"more"`, "main_menu"),
+  )
+
+  tree = menus.parse(menu_file)
+  source = english.replace(before, "\"{name}\": {value}, {before}")
+  expect parse(source, tree) == parse(english, tree)
+}
+
+test "an unused entry is ignored, whatever JSON it is" (value: json.Sample) {
+  expect_ignored(json.encode(value.tree()))
+}
+
+test "an unused entry may be what a used one may not" {
+  expect_ignored(each(not_texts + [`"\ud83c"`, `""`, `"a\nb\u0000"`, `"{nom"`, `"Water"`]))
+}
+
+test "a used entry that's damaged or isn't text is named" {
+  (place, subject) = each(
+    (`"Hello {name}"`, "the title of home"),
+    (`"Water"`, "the label of pay_water"),
+    (`"More"`, "the label more"),
+    (`"Back"`, "the label back"),
+  )
+
+  for value in not_texts { expect refusal(place, value) == "{subject} isn't text" }
+  expect refusal(place, `"Menu \ud83c"`) == "{subject} has half of a surrogate pair"
+}
+
+fn expect_repeat_named(name: Str) {
+  field = each("titles", "labels")
+  opening = "\"{field}\": \{"
+  expect refusal(opening, "{opening} {json.quote(name)}: null, {json.quote(name)}: \"a\",")
+    == "\"{field}.{name}\": appears twice"
+}
+
+test "any name that appears twice is given" (name: Text) { expect_repeat_named(name) }
+
+test "a name that appears twice is given in full, whether it's used or not" {
+  expect_repeat_named(each("bills", "old_offer", "dépôt \"1\"", "a".repeat(300)))
+  expect refusal(`"balance"`, `"p\u0061y_rent": "Rent", "balance"`)
+    == `"labels.pay_rent": appears twice`
+}
+
+test "the file still has to be JSON, with each of its fields once and no others" {
+  expect refusal(`"balance"`, `"old": nul, "balance"`).starts_with("must be JSON")
+  expect refusal(`"more"`, `"back": "Back", "more"`) == `"back": appears twice`
+  expect refusal(`"more": "More",`, "").contains("more")
+  expect refusal(`"titles"`, `"title"`).ends_with("isn't allowed here. Did you mean titles?")
+  expect refusal(`{ "home": "Hello {name}", "bills": "Pay bills" }`, "[]")
+    == `"titles": must be an object`
+}
