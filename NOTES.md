@@ -1,6 +1,7 @@
 # Notes
 
 ## Open questions about the spec
+- **Is a text that already has the mark U+FFFD (�) damaged?** The ticket's example is half of an emoji, which is refused, as is a file that isn't UTF-8. The mark itself is a whole character, and is accepted. But a tool may have left it in place of half an emoji, so the owner may prefer to refuse it too.
 - **What if a choice has the same key as `main_menu_key`?** The ticket doesn't say. One screen can't show both, or else the action couldn't be reached or the key wouldn't lead to the first screen. So such a choice in a menu below the home menu is refused (exit 1). In the home menu it's kept on the first screen, which has no main menu line, and is refused only if no split can keep it there. A customer who presses that key once too often then makes that choice, so the owner may prefer to refuse it there too.
 
 ## Rules that must always hold
@@ -17,6 +18,7 @@
 11. Wherever a screen shows the main menu line, its key takes me straight to the first screen, in every language.
 12. Every pack in the previous folder that the bank gives is compared, or is reported as dropped, or else no packs are written.
 13. No two choices of one menu have the same label, unless they have the same name.
+14. No damaged text reaches my screen, and a translation that nothing uses stops nothing, unless its name is repeated.
 
 ## Other rules
 - A choice has the same key on whichever screen it lands, and that key works only on the screen that shows it. So a split can add or remove a More, but never makes a key mean another choice.
@@ -31,7 +33,8 @@
 - A pin can't press Back or go by way of the main menu line, and has to reach its action with its last key. It may begin with `main_menu_key`, if that's also a choice of the home menu.
 - An action's name may be any text. A language's or a menu's is ASCII letters, digits, _ and -.
 - An action may be in several places in the tree. Menus and actions with the same name share their words.
-- Every title and label has to be translated and not blank. Spaces, direction marks and other characters that don't show count as blank. Unused translations are ignored.
+- Every title and label has to be translated and not blank. Spaces, direction marks and other characters that don't show count as blank.
+- In the name of a title or a label, half of an emoji is read as U+FFFD. So two names that differ only in that half count as one name, repeated.
 - Labels are compared as they're written, before values are inserted. More, Back and the main menu line aren't among a menu's choices, so their labels aren't compared with any other.
 - Only a title may have a line break, which is LF, U+0085, U+2028 or U+2029. No text may have another control character, whether it's ASCII or from U+0080 to U+009F, or a brace that isn't part of a value.
 - A previous route is kept if its keys reach the same action with the last of them, even if one of them now means Back or the main menu.

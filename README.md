@@ -66,6 +66,8 @@ The menu file is JSON, like [example/menu.json](example/menu.json).
 
 Each language has a file such as [example/translations/en.json](example/translations/en.json), with its words for `more` and `back`, `titles` for `home` and each other menu, and `labels` for each menu and action. With `main_menu_key`, it also needs `main_menu`, which follows the same rules as `more` and `back`, and is otherwise ignored. legacy/pack_format.py describes the packs.
 
+A title or a label that the tree doesn't use is ignored, whatever its value, so long as the file is JSON. Any text that's used is refused if it's null, isn't text, or has half of an emoji, as `"Menu \ud83c"` does. A name that appears twice in `titles`, `labels`, `values`, `pins` or `reassigned` is refused, whether it's used or not.
+
 Two choices of one menu can't have exactly the same label, even on different screens, unless they have the same name. Choices of different menus may. **Labels that are only nearly the same, or that are swapped, aren't caught.**
 
 **The gateway has to check the values that it inserts.** This command only allows for their size in bytes. A customer's name with `2 Balance` on a line of its own would look like a choice, and a label that's only a value is blank if that value is empty. A title may have line breaks, so it can imitate a choice too, and any text may have direction marks. Neither is refused.
@@ -118,6 +120,7 @@ Those rules are about the pack before it's encoded, so the old walker also plays
 
 **Only tested**
 - Reading the files, turning each language's file into its titles and labels, encoding packs, and all of the Python.
+- That damaged text is refused, that unused translations stop nothing, and that a refusal names its entry.
 - That the written packs show the right words, and that the whole command refuses only what's impossible. test/random_menus.py compares it with a search of every split.
 - That the written packs have the best layout, ties included, and that steering never causes a refusal for lack of room. test/random_steering.py compares them with a search of every layout of the whole tree.
 - That the walker lists every route, way back and help screen, that an action is called gone only if it is, and the rest of the report's wording and order. test/random_changes.py predicts the whole report or the refusal, for random changes to packs of the older writer, and random consent to them. It also presses every sequence of keys on both packs, and checks that none changes its action without a warning, unless it opens a screen that's gone. If that screen's keys now start an action, they or a route through them have to be in the report.

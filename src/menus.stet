@@ -1,6 +1,7 @@
 // The menu file: the tree of menus and actions that all the languages share.
 import json { Json }
 import ./consent { Consent }
+import ./json_entries
 import ./pack { back_key, more_key }
 import ./template { ByteLimit }
 
@@ -109,7 +110,21 @@ pub fn parse(source: [u8]) -> Tree {
     }
   }
 
-  build_tree(json.decode_strict<TreeJson>(source) catch e { fail BadMenus { reason: "{e}" } })
+  build_tree(read_json(source) catch e { fail BadMenus { reason: json_entries.explain(e) } })
+}
+
+fn read_json(source: [u8]) -> TreeJson {
+  json.decode_strict<TreeJson>(source) catch e {
+    // If it's an entry that's repeated, this fails first, with its whole name.
+    if e.cause is :duplicate_name {
+      file = json_entries.parse(source)
+      for field in ["values", "pins", "reassigned"] {
+        if file.root().get(field) is some(object) { _ = json_entries.of(object, "{field}.") }
+      }
+    }
+
+    fail e
+  }
 }
 
 fn build_tree(given: TreeJson) -> Tree {

@@ -1,6 +1,7 @@
 // One language's words for the menu tree.
-import json { Json, RawJson }
+import json { RawJson }
 import unicode
+import ./json_entries
 import ./menus { Menu, Tree }
 import ./template { Piece, Template }
 
@@ -40,25 +41,34 @@ pub spec fn Translation.tells_apart(self, menu: Menu) -> Bool {
 
 pub data BadTranslation { reason: Text }
 
-data TranslationJson is Json {
-  more: Text,
-  back: Text,
-  main_menu: RawJson?,  // Without a main menu key, it's ignored whatever it is.
-  titles: Map<Text, Text>,
-  labels: Map<Text, Text>,
+// Each value is kept as it's written, and is only looked at if the tree uses it.
+data TranslationJson {
+  fields: Map<Text, RawJson>,
+  titles: Map<Text, RawJson>,
+  labels: Map<Text, RawJson>,
+}
+
+fn read_json(source: [u8]) -> TranslationJson {
+  file = json_entries.parse(source)
+  file.deny_unknown_names(["more", "back", "main_menu", "titles", "labels"])
+  TranslationJson {
+    fields: json_entries.of(file.root(), ""),
+    titles: json_entries.of(file.at("titles"), "titles."),
+    labels: json_entries.of(file.at("labels"), "labels."),
+  }
 }
 
 pub fn parse(source: [u8], tree: Tree) -> Translation {
   claim if succeeds { result.tells_apart(tree.home) }
 
-  given = json.decode_strict<TranslationJson>(source) catch e {
-    fail BadTranslation { reason: "{e}" }
-  }
+  given = read_json(source) catch e { fail BadTranslation { reason: json_entries.explain(e) } }
 
+  more = text_of(given.fields.get("more"), "the label more")
+  back = text_of(given.fields.get("back"), "the label back")
   var translation = Translation {
-    more: read_label(given.more, "the label of More", tree),
-    back: read_label(given.back, "the label of Back", tree),
-    main_menu: read_main_menu(given.main_menu, tree),
+    more: read_label(more, "the label of More", tree),
+    back: read_label(back, "the label of Back", tree),
+    main_menu: read_main_menu(given.fields.get("main_menu"), tree),
   }
 
   translation.add_menu(tree.home, given, tree)
@@ -93,10 +103,12 @@ fn Translation.check_apart(self, menu: Menu) {
 }
 
 fn Translation.add_menu(edit self, menu: Menu, given: TranslationJson, tree: Tree) {
-  @titles[menu.name] = read_text(given.titles.get(menu.name), "the title of {menu.name}", tree)
+  title = "the title of {menu.name}"
+  @titles[menu.name] = read_text(text_of(given.titles.get(menu.name), title), title, tree)
   for item in menu.items {
     name = item.name()
-    @labels[name] = read_label(given.labels.get(name), "the label of {name}", tree)
+    label = "the label of {name}"
+    @labels[name] = read_label(text_of(given.labels.get(name), label), label, tree)
     if item.target is :menu(inner) { @add_menu(inner, given, tree) }
   }
 }
@@ -105,18 +117,20 @@ fn read_main_menu(given: RawJson?, tree: Tree) -> Template? {
   if tree.main_menu_key is none { return none }
 
   subject = "the label main_menu"
-  text = given.map(raw => raw.decode<Text>()) catch _ {
-    fail BadTranslation { reason: "{subject} isn't text" }
-  }
+  read_label(text_of(given, subject), subject, tree)
+}
 
-  if given is some(raw) and json.has_lone_surrogate(raw.text()) {
+fn text_of(given: RawJson?, subject: Str) -> Text {
+  raw = given else fail BadTranslation { reason: "{subject} is missing" }
+  text = raw.decode<Text>() catch _ { fail BadTranslation { reason: "{subject} isn't text" } }
+  if json.has_lone_surrogate(raw.text()) {
     fail BadTranslation { reason: "{subject} has half of a surrogate pair" }
   }
 
-  read_label(text, subject, tree)
+  text
 }
 
-fn read_label(text: Str?, subject: Str, tree: Tree) -> Template {
+fn read_label(text: Str, subject: Str, tree: Tree) -> Template {
   label = read_text(text, subject, tree)
   if label.any(piece => piece is :words(words) and words.chars.any(is_line_break)) {
     fail BadTranslation { reason: "{subject} has a line break" }
@@ -131,8 +145,7 @@ fn is_visible(c: Char) -> Bool {
   not c.is_space() and not unicode.is_default_ignorable(c) and unicode.category(c) is not :control
 }
 
-fn read_text(given: Str?, subject: Str, tree: Tree) -> Template {
-  text = given else fail BadTranslation { reason: "{subject} is missing" }
+fn read_text(text: Str, subject: Str, tree: Tree) -> Template {
   if not text.chars.any(is_visible) { fail BadTranslation { reason: "{subject} is blank" } }
   if text.chars.any(c => unicode.category(c) is :control and c is not '\n' | '\u{85}') {
     fail BadTranslation { reason: "{subject} has a control character" }
