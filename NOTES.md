@@ -2,7 +2,6 @@
 
 ## Open questions about the spec
 - **Is a text that already has the mark U+FFFD (�) damaged?** The ticket's example is half of an emoji, which is refused, as is a file that isn't UTF-8. The mark itself is a whole character, and is accepted. But a tool may have left it in place of half an emoji, so the owner may prefer to refuse it too.
-- **What if a choice has the same key as `main_menu_key`?** The ticket doesn't say. One screen can't show both, or else the action couldn't be reached or the key wouldn't lead to the first screen. So such a choice in a menu below the home menu is refused (exit 1). In the home menu it's kept on the first screen, which has no main menu line, and is refused only if no split can keep it there. A customer who presses that key once too often then makes that choice, so the owner may prefer to refuse it there too.
 
 ## Rules that must always hold
 1. No screen is cut off on my phone, however long my name or my balance is allowed to be.
@@ -25,6 +24,7 @@
 - A key is any digits but 0 and 98. It's text, so `01` and `1` are different keys, and `00` isn't Back. An older pack's keys that aren't digits, such as `#`, can't be kept, and are reported as changed.
 - Back on a later page of a menu goes to the page before.
 - `main_menu_key` is text, like any other key, so a number or null is refused. Each language then needs its `main_menu` label, even if its pack has only one screen.
+- A choice of the home menu may have the `main_menu_key`, since the first screen shows that choice's own label. So a customer who presses that key once too often makes that choice, and nothing warns of it.
 - A menu is split only between choices, in their order, and each of its screens repeats the title. A title or a label is never shortened or split.
 - Of the layouts that keep the most routes, the one with the fullest early screens is taken, and a menu is settled before those below it. With no previous pack, or in a menu that `resplit` names, early screens are as full as the pins allow.
 - Only routes steer the split. Ways back, help screens and `reassigned` don't, and a route that's lost costs the same whether or not it now starts another action.
