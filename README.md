@@ -88,7 +88,7 @@ Two choices of one menu can't have exactly the same label, even on different scr
 These proofs take as given the size of each line, the screen that a pin or the main menu key needs a choice on, the previous routes, and the split that each `resplit` menu has to have. Working those out is only tested. So are settling a menu before those below it, and turning the splits into screens.
 
 **Proved of the comparison with `--previous`**
-- Each file in the previous folder is read as a pack, or was seen not to begin with `MPK1`, or else nothing is saved.
+- Each plain file in the previous folder is read as a pack, or was seen not to begin with `MPK1`, or else nothing is saved.
 - Before anything is saved, each previous pack is compared with its language's new one, or else that language is in `retired_languages` and gets a line in the report. Either way, the pack's name matches the language inside it.
 - No pack is written until the whole report has been printed, however the run ends.
 - The report has a line for each of these, and counts nothing else as a change:
@@ -100,7 +100,7 @@ These proofs take as given the size of each line, the screen that a pin or the m
 - No pack is saved that can't reach an action of its previous pack, unless that action is retired. Nor are any saved if a retired language had an action that's neither in the menu tree nor retired.
 
 These proofs have limits:
-- They cover only what's directly in the previous folder. That other files there stop nothing is only tested.
+- They cover only what's directly in the previous folder. That it's the one folder that you gave, and that other files there stop nothing, are only tested.
 - Keys that go back and then on to an action, such as `3*98*0*2`, aren't a route. If that Back now leads to another menu, it's reported as `changed`, and they may start another action without your consent.
 - Reading each previous pack, and the walker's lists of its routes, ways back and help screens, are only tested. What the walker says of the new pack's routes is checked on every comparison, and a disagreement stops the program.
 - The report's wording is only tested, apart from those two marks. So is putting each line under its own language.
