@@ -194,6 +194,8 @@ fn best_page(lines: [Line], frame: Frame, most: Most, page: Size, start: Size) -
   var size = fixed, kept = 0, best: Page? = none
   for at in start..lines.size {
     invariant size == fixed + bytes_of(lines, start, at)
+
+    // No line on the page so far is pinned to another one.
     invariant every shown in start..at {
       if lines[shown].page is some(pinned) { pinned == page }
     }
