@@ -1,49 +1,48 @@
 # Notes
 
-## Open questions about the spec
-- **Is a text that already has the mark U+FFFD (�) damaged?** The ticket's example is half of an emoji, which is refused, as is a file that isn't UTF-8. The mark itself is a whole character, and is accepted. But a tool may have left it in place of half an emoji, so the owner may prefer to refuse it too.
-
 ## Rules that must always hold
 1. No screen is cut off on my phone, however long my name or my balance is allowed to be.
 2. The pinned keys that I know by heart do the same thing in every language.
 3. I can get to every action, whatever my language.
-4. Back takes me to the screen that I came from. The first screen has no Back, however I got there.
-5. The bank gets a pack for every language or for none, and its previous packs are never touched.
-6. The bank is told of every route that no longer does what it did in the previous pack.
-7. The bank is told of every key that used to go back and now does something else, unless its screen is gone.
-8. No language, and none of its actions, goes unless the bank retires it by name.
-9. No other layout that fits, and obeys the bank's pins and `resplit`, keeps more of the previous routes that don't press 0 or go by way of the main menu line.
-10. No packs are written in which a previous route starts another action, unless the bank has accepted that by name. The same goes for a way back whose screen isn't gone, and for the keys of a help screen, which is one with no action on or below it.
-11. Wherever a screen shows the main menu line, its key takes me straight to the first screen, in every language.
-12. Every pack in the previous folder that the bank gives is compared, or is reported as dropped, or else no packs are written.
-13. No two choices of one menu have the same label, unless they have the same name.
-14. No damaged text reaches my screen, and a translation that nothing uses stops nothing, unless its name is repeated.
+4. Back takes me to the screen that I came from, which on a later page of a menu is the page before. The first screen has no Back, however I got there.
+5. Wherever a screen shows the main menu line, its key takes me straight to the first screen, in every language.
+6. No two choices of one menu have the same label, unless they have the same name.
+7. No damaged text reaches my screen, and a translation that nothing uses stops nothing, unless its name is repeated.
+8. The bank gets a pack for every language or for none, and its previous packs are never touched.
+9. Every pack in the previous folder that the bank gives is compared, or is reported as dropped, or else no packs are written. No language, and none of its actions, goes unless the bank retires it by name.
+10. The bank is told of every previous route that no longer does what it did, and of every key that used to go back and now does something else, unless that key's screen is gone.
+11. No packs are written in which a previous route starts another action, unless the bank has accepted that by name. The same goes for a way back whose screen isn't gone, and for the keys of a help screen, which is one with no action on or below it.
+12. No other layout that fits, and obeys the bank's pins and `resplit`, keeps more of the previous routes that don't press 0 or go by way of the main menu line.
 
 ## Other rules
-- A choice has the same key on whichever screen it lands, and that key works only on the screen that shows it. So a split can add or remove a More, but never makes a key mean another choice.
-- A key is any digits but 0 and 98. It's text, so `01` and `1` are different keys, and `00` isn't Back. An older pack's keys that aren't digits, such as `#`, can't be kept, and are reported as changed.
-- Back on a later page of a menu goes to the page before.
-- `main_menu_key` is text, like any other key, so a number or null is refused. Each language then needs its `main_menu` label, even if its pack has only one screen.
-- A choice of the home menu may have the `main_menu_key`, since the first screen shows that choice's own label. So a customer who presses that key once too often makes that choice, and nothing warns of it.
-- A menu is split only between choices, in their order, and each of its screens repeats the title. A title or a label is never shortened or split.
-- Of the layouts that keep the most routes, the one with the fullest early screens is taken, and a menu is settled before those below it. With no previous pack, or in a menu that `resplit` names, early screens are as full as the pins allow.
-- Only routes steer the split. Ways back, help screens and `reassigned` don't, and a route that's lost costs the same whether or not it now starts another action.
-- `resplit` may name a menu twice, and is checked even if there are no previous packs. So is `reassigned`.
-- A pin with More in it splits that menu in every language, even one where it would fit.
-- A pin can't press Back or go by way of the main menu line, and has to reach its action with its last key. It may begin with `main_menu_key`, if that's also a choice of the home menu.
+### The menu file
+- A key, including `main_menu_key`, is text of any digits but 0 and 98. So a number or null is refused, `01` and `1` are different keys, and `00` isn't Back.
 - An action's name may be any text. A language's or a menu's is ASCII letters, digits, _ and -.
 - An action may be in several places in the tree. Menus and actions with the same name share their words.
-- Every title and label has to be translated and not blank. Spaces, direction marks and other characters that don't show count as blank.
-- In the name of a title or a label, half of an emoji is read as U+FFFD. So two names that differ only in that half count as one name, repeated.
-- Labels are compared as they're written, before values are inserted. More, Back and the main menu line aren't among a menu's choices, so their labels aren't compared with any other.
+- A pin can't press Back, and has to reach its action with its last key. It may begin with `main_menu_key`, if that's also a choice of the home menu.
+- `resplit` may name a menu twice. It and `reassigned` are checked even if there are no previous packs.
+- An entry of `reassigned` needn't itself reach its action: `"2": "pay_rent"` accepts a line for `2*9` if `2*9` now starts `pay_rent`.
+- A retired language may be any text, and is ignored if it has no previous pack.
+
+### Translations
+- Every title and label has to be translated and not blank. Spaces, direction marks and other characters that don't show count as blank. With `main_menu_key`, that includes `main_menu`, even if the pack has only one screen.
 - Only a title may have a line break, which is LF, U+0085, U+2028 or U+2029. No text may have another control character, whether it's ASCII or from U+0080 to U+009F, or a brace that isn't part of a value.
-- A previous route is kept if its keys reach the same action with the last of them, even if one of them now means Back or the main menu.
+- Labels are compared as they're written, before values are inserted. More, Back and the main menu line aren't among a menu's choices, so their labels aren't compared with any other.
+- In the name of a title or a label, half of an emoji is read as U+FFFD. So two names that differ only in that half count as one name, repeated.
+
+### Splitting
+- A menu is split only between choices, in their order, and each of its screens repeats the title. A title or a label is never shortened or split.
+- A choice has the same key on whichever screen it lands, and that key works only on the screen that shows it. So a split can add or remove a More, but never makes a key mean another choice.
+- A pin with More in it splits that menu in every language, even one where it would fit.
+- With no previous pack, or in a menu that `resplit` names, early screens are as full as the pins allow.
+- Only routes steer the split. Ways back, help screens and `reassigned` don't, and a route that's lost costs the same whether or not it now starts another action.
+- A customer who presses the main menu key once too often makes the home menu's choice with that key, if it has one, and nothing warns of it.
+
+### The previous packs and the report
+- A previous pack that's damaged or misnamed gives exit code 2, even if its language is retired or is in neither of the menu file's lists.
+- In the previous folder, a link counts as what it leads to. One that's broken or leads out of that folder can't be read, whatever its name. A pipe, a socket or a device is ignored, unless its name ends in `.pack`.
+- A previous route is kept if its keys reach the same action with the last of them, even if one of them now means Back or the main menu. Keys that aren't digits, such as an older pack's `#`, can't be kept, and are reported as changed.
 - A screen of the previous pack is gone if its keys no longer lead to a screen. Which menu that screen now shows doesn't matter.
 - A language's report has its changed routes, its changed ways back, its help screens and then its `new:` lines. The first three are each in the previous pack's order of screens and choices.
-- An entry of `reassigned` needn't itself reach its action: `"2": "pay_rent"` accepts a line for `2*9` if `2*9` now starts `pay_rent`.
-- A wrong action is refused after every other refusal, but before the `--out` folder is looked at. If its report can't be printed, the exit code is 3.
-- A retired language may be any text, and is ignored if it has no previous pack. If it has one, that pack has to be readable.
-- A previous pack that's damaged or misnamed gives exit code 2, even if its language is in neither of the menu file's lists.
-- In the previous folder, a link counts as what it leads to. One that's broken or leads out of that folder can't be read, whatever its name. A pipe, a socket or a device is ignored, unless its name ends in `.pack`.
-- The report is printed before the packs are saved, and if it can't be, none are. The save can still fail after that, so go by the exit code.
-- A run stops at the first problem that it finds.
+- A run stops at the first problem that it finds. A wrong action is refused before the `--out` folder is looked at, and if its report can't be printed, the exit code is 3.
+- The save can still fail after the report has been printed, so go by the exit code.

@@ -66,7 +66,7 @@ The menu file is JSON, like [example/menu.json](example/menu.json).
 
 Each language has a file such as [example/translations/en.json](example/translations/en.json), with its words for `more` and `back`, `titles` for `home` and each other menu, and `labels` for each menu and action. With `main_menu_key`, it also needs `main_menu`, which follows the same rules as `more` and `back`, and is otherwise ignored. legacy/pack_format.py describes the packs.
 
-A title or a label that the tree doesn't use is ignored, whatever its value, so long as the file is JSON. Any text that's used is refused if it's null, isn't text, or has half of an emoji, as `"Menu \ud83c"` does. A name that appears twice in `titles`, `labels`, `values`, `pins` or `reassigned` is refused, whether it's used or not.
+A title or a label that the tree doesn't use is ignored, whatever its value, so long as the file is JSON. Any text that's used is refused if it's null, isn't text, or has half of an emoji, as `"Menu \ud83c"` does. The mark U+FFFD is accepted, since it's a whole character. A name that appears twice in `titles`, `labels`, `values`, `pins` or `reassigned` is refused, whether it's used or not.
 
 Two choices of one menu can't have exactly the same label, even on different screens, unless they have the same name. Choices of different menus may. **Labels that are only nearly the same, or that are swapped, aren't caught.**
 
