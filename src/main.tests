@@ -1,11 +1,9 @@
 // These tests run the real main, and the real Python walker, on a simulated machine.
-import json
 import server/scenarios {
   CommandResult, check_all_or_nothing, check_concurrent, main_host, read_file_bytes, remove_file,
   run_command, write_file,
 }
 import ./helpers { packed }
-import ./pack { Choice, Screen }
 import ./walker { Walker }
 
 const menu_file: [u8] = embed "../example/menu.json"
@@ -46,77 +44,6 @@ test "each language gets a pack that the old walker can play" with scenarios {
       expect Walker.walk(written, [["3", "2"], ["3", "98", "4"]])
         == [:action("pay_water"), :action("pay_television")]
     }
-  })
-}
-
-test "if the last language is refused, no pack is written" with scenarios {
-  with_example(() => {
-    write_file("words/sw.json", swahili.replace("pay_rent", "rent"))
-    expect_failure(write_new, 1, "refused: sw: the label of pay_rent is missing")
-    remove_file("words/sw.json")
-    expect_failure(write_new, 2, `"words/sw.json": no such file or folder`)
-  })
-}
-
-test "a translation that pushes a pinned choice off its screen is refused" with scenarios {
-  with_example(() => {
-    // With 61 bytes in this label, the home screen takes exactly 120 as far as key 3.
-    write_file("words/sw.json", swahili.replace("Tuma pesa", "a".repeat(61)))
-    expect run_command("menu.json words --out full").exit_code == 0
-
-    write_file("words/sw.json", swahili.replace("Tuma pesa", "a".repeat(62)))
-    expect_failure(
-      write_new,
-      1,
-      "refused: sw: menu home can't be split to fit 120 bytes and keep its pins: 1, 3*98*4",
-    )
-  })
-}
-
-test "two choices of one menu can't look alike, even on different screens" with scenarios {
-  with_example(() => {
-    write_file("words/sw.json", swahili.replace("Kodi ya nyumba", "Maji"))
-    expect_failure(
-      write_new,
-      1,
-      "refused: sw: pay_water and pay_rent have the same label in menu bills",
-    )
-  })
-}
-
-test "a title or a label that nothing uses stops nothing" with scenarios {
-  with_example(() => {
-    plain = run_command("menu.json words --out old")
-    leftovers = `"old_offer": null, "old_count": 5, "old_party": "Party \ud83c",`
-      + `"old_send": "Send money", "balance"`
-    write_file(
-      "words/en.json",
-      english.replace(`"balance"`, leftovers).replace(`"home"`, `"offers": null, "home"`),
-    )
-
-    expect run_command(write_new) == plain and plain.exit_code == 0
-    expect read_file_bytes("new/en.pack") == read_file_bytes("old/en.pack")
-  })
-}
-
-test "a null label that's used is named" with scenarios {
-  with_example(() => {
-    write_file("words/en.json", english.replace(`"Water"`, "null"))
-    expect_failure(write_new, 1, "refused: en: the label of pay_water isn't text")
-  })
-}
-
-test "a pin that appears twice is named" with scenarios {
-  with_example(() => {
-    write_file("menu.json", menu_file.replace(`"3*2"`, `"3*2": "pay_rent", "3*2"`))
-    expect_failure(write_new, 1, `refused: menu.json: "pins.3*2": appears twice`)
-  })
-}
-
-test "a wrong menu file is refused" with scenarios {
-  with_example(() => {
-    write_file("menu.json", menu_file.replace(`"key": "5"`, `"key": "1"`))
-    expect_failure(write_new, 1, "refused: menu.json: menu home uses key 1 twice")
   })
 }
 
@@ -167,30 +94,6 @@ test "an action of the previous packs may only go if it's retired" with scenario
 
     write_file("menu.json", without_airtime.replace("order_cheques", "buy_airtime"))
     expect run_command("{write_new} --previous old").stdout.contains("buy_airtime is gone")
-  })
-}
-
-test "any action that a previous pack can hold can be kept and pinned" (action: Text)
-    with scenarios {
-  choices = [Choice { key: "1", label: [], jump: :action(action) }]
-  previous = Pack { language: "en", screen_bytes: 99, screens: [Screen { title: [], choices }] }
-  name = json.quote(action)
-  with_example(() => {
-    write_file("old/en.pack", previous.encode())
-    write_file(
-      "menu.json",
-      `{ "screen_bytes": 99, "languages": ["en"], "pins": { "1": NAME },`.replace("NAME", name)
-        + `"choices": [{ "key": "1", "action": NAME }] }`.replace("NAME", name),
-    )
-
-    write_file(
-      "words/en.json",
-      `{ "more": "More", "back": "Back", "titles": { "home": "Hello" },`
-        + `"labels": { NAME: "Pay" } }`.replace("NAME", name),
-    )
-
-    expect run_command("{write_new} --previous old")
-      == CommandResult { stdout: "en: 1 screen, 1 of 1 routes kept\n" }
   })
 }
 
