@@ -47,56 +47,6 @@ test "each language gets a pack that the old walker can play" with scenarios {
   })
 }
 
-test "each language's routes are compared with its own previous pack" with scenarios {
-  with_example(() => {
-    expect run_command("menu.json words --out old").exit_code == 0
-    write_file(
-      "menu.json",
-      menu_file.replace(`"sw"]`, `"de"], "retired_languages": ["sw", "zu copy"]`),
-    )
-
-    write_file("words/de.json", english)
-    write_previous("zu copy", "9=pay_rent")
-    write_file("words/fr.json", french.replace("Changer le code secret", "Code"))
-    expect run_command("{write_new} --previous old").stdout == """
-      en: 3 screens, 10 of 10 routes kept
-      fr: 4 screens, 10 of 10 routes kept
-      de: 3 screens, no previous pack
-      sw: dropped, with all of its routes
-      zu copy: dropped, with all of its routes
-
-      """
-
-    afresh = `"de"], "retired_languages": ["sw", "zu copy"], "resplit": ["home"]`
-    write_file("menu.json", menu_file.replace(`"sw"]`, afresh))
-    expect run_command("menu.json words --out afresh --previous old").stdout == """
-      en: 3 screens, 10 of 10 routes kept
-      fr: 3 screens, 9 of 10 routes kept
-        changed: 98*6 reached change_pin, and now has a wrong key; change_pin is at 6
-      de: 3 screens, no previous pack
-      sw: dropped, with all of its routes
-      zu copy: dropped, with all of its routes
-
-      """
-  })
-}
-
-test "an action of the previous packs may only go if it's retired" with scenarios {
-  with_example(() => {
-    expect run_command("menu.json words --out old").exit_code == 0
-    without_airtime = menu_file.replace(`{ "key": "5", "action": "buy_airtime" },`, "")
-    write_file("menu.json", without_airtime)
-    expect_failure(
-      "{write_new} --previous old",
-      1,
-      "refused: en: these actions are gone, and aren't listed as retired: buy_airtime",
-    )
-
-    write_file("menu.json", without_airtime.replace("order_cheques", "buy_airtime"))
-    expect run_command("{write_new} --previous old").stdout.contains("buy_airtime is gone")
-  })
-}
-
 const bills_menu = `"choices": [{ "key": "1", "action": "balance" },`
   + `{ "key": "2", "action": "send_money" }, { "key": "3", "menu": "bills", "choices": [`
   + `{ "key": "1", "action": "pay_power" }, { "key": "2", "action": "pay_water" },`
@@ -135,56 +85,6 @@ fn expect_wrong_action(report: Str) {
   }
 
   for language in ["en", "sw"] { expect read_file_bytes("new/{language}.pack") is none }
-}
-
-// On the second page of bills, Back leads home.
-const paged_bills = "1=balance 2=send_money 3>1, 1=pay_power 2=pay_water 98>2 0>0, 3=pay_tv 0>0"
-
-test "a Back that now leads to another screen is reported" with scenarios {
-  with_example(() => {
-    write_previous("en", paged_bills)
-    write_menu(`"languages": ["en"],` + each("", `"pins": { "3*98*3": "pay_tv" },`) + bills_menu)
-    expect_report("""
-      en: 3 screens, 5 of 5 routes kept
-        changed: 3*98*0 went back to the first screen, and now stops at another menu
-
-      """)
-  })
-}
-
-test "nothing is said of the ways back from a screen that's gone" with scenarios {
-  with_example(() => {
-    write_previous("en", paged_bills)
-    unsplit = each(`"pins": { "3*3": "pay_tv" },`, `"resplit": ["bills"],`)
-    write_menu(`"languages": ["en"],` + unsplit + bills_menu)
-    expect_report("""
-      en: 2 screens, 4 of 5 routes kept
-        changed: 3*98*3 reached pay_tv, and now has a wrong key; pay_tv is at 3*3
-
-      """)
-  })
-}
-
-test "changed ways back come between the changed routes and the new ones" with scenarios {
-  with_example(() => {
-    write_previous("en", "1=balance 2>1, 1=pay_water 2>2 9>0 0>0, 1=pay_tv 8>1 00>0 0>1")
-    write_menu(
-      `"languages": ["en"], "choices": [{ "key": "3", "action": "balance" },`
-        + `{ "key": "2", "menu": "bills", "choices": [{ "key": "1", "action": "pay_water" },`
-        + `{ "key": "2", "menu": "tv", "choices": [{ "key": "1", "action": "pay_tv" }] },`
-        + `{ "key": "9", "action": "pay_rent" }] }]`
-    )
-
-    expect_wrong_action("""
-      en: 3 screens, 2 of 3 routes kept
-        changed: 1 reached balance, and now has a wrong key; balance is at 3
-        WRONG ACTION: 2*9 went back to the first screen, and now reaches pay_rent
-        changed: 2*2*8 went back to 2, and now has a wrong key
-        changed: 2*2*00 went back to the first screen, and now has a wrong key
-        new: 2*9 reaches pay_rent
-
-      """)
-  })
 }
 
 // Writes a language's words, for menus named home and bills. `labels` are like "pay_tv=TV".
@@ -301,103 +201,6 @@ test "a menu that can't be split is refused before its previous pack is read" wi
       1,
       "refused: en: menu home can't be split to fit 120 bytes and keep its pins: 98*1",
     )
-  })
-}
-
-const swapped_menu = `"choices": [{ "key": "1", "action": "send_money" },`
-  + `{ "key": "2", "action": "buy_airtime" }, { "key": "3", "action": "balance" },`
-  + `{ "key": "10", "action": "send_money" }]`
-
-test "a wrong action is refused after the whole report, even if it's pinned" with scenarios {
-  with_example(() => {
-    write_previous("en", "1=balance 10=buy_airtime")
-    write_previous("sw", "1=balance 2=send_money 3=balance")
-    write_menu(
-      `"languages": ["en", "sw"], "pins": { "2": "buy_airtime" },`
-        + `"reassigned": { "1": "send_money", "2": "balance" },`
-        + swapped_menu
-    )
-
-    expect_wrong_action("""
-      en: 1 screen, 0 of 2 routes kept
-        accepted: 1 reached balance, and now reaches send_money; balance is at 3
-        WRONG ACTION: 10 reached buy_airtime, and now reaches send_money; buy_airtime is at 2
-        new: 1 reaches send_money
-        new: 10 reaches send_money
-      sw: 1 screen, 1 of 3 routes kept
-        accepted: 1 reached balance, and now reaches send_money; balance is at 3
-        WRONG ACTION: 2 reached send_money, and now reaches buy_airtime; send_money is at 1
-        new: 2 reaches buy_airtime
-
-      """)
-  })
-}
-
-test "every other refusal comes before a wrong action, and consent retires nothing" with scenarios {
-  with_example(() => {
-    write_previous("en", "1=balance 2=buy_airtime 10=send_money")
-    write_previous("sw", "2=pay_rent")
-    languages = each(`["en", "sw"]`, `["en"], "retired_languages": ["sw"]`)
-    fields = `"reassigned": { "2": "buy_airtime" }, "languages": ` + languages + "," + swapped_menu
-    write_menu(fields)
-    expect_failure(
-      "{write_new} --previous old",
-      1,
-      "refused: sw: these actions are gone, and aren't listed as retired: pay_rent",
-    )
-
-    // Only the first language now has a wrong action.
-    write_menu(fields + `, "retired": ["pay_rent"]`)
-    refused = run_command("{write_new} --previous old")
-    expect refused.exit_code == 1 and refused.stderr.contains("reassigned")
-    expect refused.stdout.count("WRONG ACTION") == 1 and refused.stdout.contains("\nsw: ")
-  })
-}
-
-test "accepted routes, ways back and help screens refuse nothing" with scenarios {
-  with_example(() => {
-    write_previous(
-      "en",
-      "1>1 2>3 5>4, 1=take_loan 2=loan_rates 3>2 0>0, 0>1, 1=pay_water 9>0 0>0, 0>0",
-    )
-    write_menu(
-      `"languages": ["en"], "retired": ["loan_rates"], "reassigned": {`
-        + `"1": "send_money", "2*9": "pay_rent", "5": "balance", "7*98*0": "nothing" },`
-        + `"choices": [{ "key": "1", "action": "send_money" },`
-        + `{ "key": "2", "menu": "bills", "choices": [{ "key": "1", "action": "pay_water" },`
-        + `{ "key": "9", "action": "pay_rent" }] },`
-        + `{ "key": "4", "action": "take_loan" }, { "key": "5", "action": "balance" }]`
-    )
-
-    expect_report("""
-      en: 2 screens, 1 of 3 routes kept
-        accepted: 1*1 reached take_loan, and now reaches send_money; take_loan is at 4
-        accepted: 1*2 reached loan_rates, and now reaches send_money; loan_rates is gone
-        accepted: 2*9 went back to the first screen, and now reaches pay_rent
-        accepted: 1*3 opened a screen, and now reaches send_money
-        accepted: 5 opened a screen, and now reaches balance
-        new: 1 reaches send_money
-        new: 5 reaches balance
-        new: 2*9 reaches pay_rent
-
-      """)
-  })
-}
-
-test "a help screen whose key now starts an action is refused" with scenarios {
-  with_example(() => {
-    write_previous("en", "1=balance 5>1 6>2, 0>0, 0>0")
-    write_menu(
-      `"languages": ["en"], "choices": [{ "key": "1", "action": "balance" },`
-        + `{ "key": "5", "action": "send_money" }]`
-    )
-
-    expect_wrong_action("""
-      en: 1 screen, 1 of 1 routes kept
-        WRONG ACTION: 5 opened a screen, and now reaches send_money
-        new: 5 reaches send_money
-
-      """)
   })
 }
 
@@ -531,40 +334,6 @@ test "without a main menu key, its label changes no pack or report" with scenari
 }
 
 const balance_menu = `"choices": [{ "key": "1", "action": "balance" }]`
-
-test "a language of the previous packs may only go if it's retired" with scenarios {
-  with_example(() => {
-    write_previous("en", "1=balance")
-    write_previous("sw", "1=balance")
-    retired = each("", `"retired_languages": ["SW", "sw.pack"], "retired": ["sw"],`)
-    write_menu(`"languages": ["en"],` + retired + balance_menu)
-    expect_failure(
-      "{write_new} --previous old",
-      1,
-      "refused: sw: this language has a previous pack, but isn't in languages or retired_languages",
-    )
-  })
-}
-
-test "an action of a retired language may only go if it's retired too" with scenarios {
-  with_example(() => {
-    write_previous("en", "1=balance 4=cheque_book")
-    renamed = `"languages": ["en-KE"], "retired_languages": ["en", "de"],` + balance_menu
-    write_menu(renamed)
-    expect_failure(
-      "{write_new} --previous old",
-      1,
-      "refused: en: these actions are gone, and aren't listed as retired: cheque_book",
-    )
-
-    write_menu(renamed + `, "retired": ["cheque_book"]`)
-    expect_report("en-KE: 1 screen, no previous pack\nen: dropped, with all of its routes\n", [
-      "en-KE",
-    ])
-
-    expect read_file_bytes("new/en.pack") is none
-  })
-}
 
 test "a retired language's pack is read like any other" with scenarios {
   with_example(() => {

@@ -91,3 +91,20 @@ pub fn expect_failure(arguments: Str, exit_code: Int, message: Str) {
   expect run_without_writing(arguments)
     == CommandResult { exit_code, stderr: "menupacks: {message}\n" }
 }
+
+// Expects `replace_old` to print this report, and to write packs for these languages and no others.
+pub fn expect_report(report: Str, languages: [Str] = ["en"]) {
+  expect run_command(replace_old) == CommandResult { stdout: report }
+  expect all_files().keys().filter(path => path.starts_with("new/")).sorted()
+    == languages.map(language => "new/{language}.pack").sorted()
+}
+
+// Expects `replace_old` to print this report, and then to refuse the packs.
+pub fn expect_wrong_action(report: Str) {
+  expect run_without_writing(replace_old) == CommandResult {
+    exit_code: 1,
+    stdout: report,
+    stderr: "menupacks: refused: the keys marked WRONG ACTION now start another action; "
+      + "if that's meant, list them in reassigned\n",
+  }
+}
