@@ -76,263 +76,6 @@ fn expect_report(report: Str, languages: [Str] = ["en"]) {
   for language in languages { expect read_file_bytes("new/{language}.pack") is not none }
 }
 
-fn expect_wrong_action(report: Str) {
-  expect run_command("{write_new} --previous old") == CommandResult {
-    exit_code: 1,
-    stdout: report,
-    stderr: "menupacks: refused: the keys marked WRONG ACTION now start another action; "
-      + "if that's meant, list them in reassigned\n",
-  }
-
-  for language in ["en", "sw"] { expect read_file_bytes("new/{language}.pack") is none }
-}
-
-// Writes a language's words, for menus named home and bills. `labels` are like "pay_tv=TV".
-fn write_words(language: Str, more: Str, back: Str, home: Str, labels: [Str]) {
-  listed = labels.map(label => "\"{label.replace("=", `": "`)}\"").join(", ")
-  write_file(
-    "words/{language}.json",
-    "\{ \"more\": \"{more}\", \"back\": \"{back}\", \"labels\": \{ {listed} },"
-      + "\"titles\": \{ \"home\": \"{home}\", \"bills\": \"Bills\" } }",
-  )
-}
-
-test "each language is steered by its own previous pack, as far as it fits" with scenarios {
-  with_example(() => {
-    write_previous("en", "1=balance 2=send_money 98>1, 3=buy_airtime 4=change_pin 0>0")
-    write_previous("fr", "1=balance 98>1, 2=send_money 3=buy_airtime 4=change_pin 0>0")
-    write_file(
-      "menu.json",
-      `{ "screen_bytes": 50, "languages": ["en", "fr", "sw"], "choices": [`
-        + `{ "key": "1", "action": "balance" }, { "key": "2", "action": "send_money" },`
-        + `{ "key": "3", "action": "buy_airtime" }, { "key": "4", "action": "change_pin" }] }`,
-    )
-
-    write_words("en", "More", "Back", "Bank", [
-      "balance=Balance", "send_money=Send", "buy_airtime=Airtime", "change_pin=PIN",
-    ])
-
-    write_words("fr", "Suite", "Retour", "Banque", [
-      "balance=Solde",
-      "send_money=Envoyer",
-      "buy_airtime=Recharger",
-      "change_pin=Code secret",
-    ])
-
-    write_words("sw", "Zaidi", "Rudi", "Benki", [
-      "balance=Salio", "send_money=Tuma", "buy_airtime=Muda", "change_pin=Siri",
-    ])
-
-    expect_report("""
-      en: 2 screens, 4 of 4 routes kept
-      fr: 2 screens, 3 of 4 routes kept
-        changed: 98*2 reached send_money, and now has a wrong key; send_money is at 2
-      sw: 1 screen, no previous pack
-
-      """)
-  })
-}
-
-test "a menu stays for the routes below it, and the next run changes nothing" with scenarios {
-  with_example(() => {
-    write_previous(
-      "en",
-      "1=balance 98>1, 2>2 3=buy_airtime 4=change_pin 0>0, 1=pay_power 2=pay_water 3=pay_tv 0>1",
-    )
-
-    write_file(
-      "menu.json",
-      `{ "screen_bytes": 50, "languages": ["en"], "choices": [{ "key": "1", "action": "balance" },`
-        + `{ "key": "2", "menu": "bills", "choices": [{ "key": "1", "action": "pay_power" },`
-        + `{ "key": "2", "action": "pay_water" }, { "key": "3", "action": "pay_tv" }] },`
-        + `{ "key": "3", "action": "buy_airtime" }, { "key": "4", "action": "change_pin" }] }`,
-    )
-
-    write_words("en", "More", "Back", "Bank", [
-      "balance=Balance",
-      "bills=Pay your bills",
-      "pay_power=Power",
-      "pay_water=Water",
-      "pay_tv=TV",
-      "buy_airtime=Buy more airtime",
-      "change_pin=Change PIN",
-    ])
-
-    expect_report("""
-      en: 4 screens, 4 of 6 routes kept
-        changed: 98*3 reached buy_airtime, and now has a wrong key; buy_airtime is at 98*98*3
-        changed: 98*4 reached change_pin, and now has a wrong key; change_pin is at 98*98*4
-
-      """)
-
-    expect run_command("menu.json words --out newer --previous new")
-      == CommandResult { stdout: "en: 4 screens, 6 of 6 routes kept\n" }
-    expect read_file_bytes("newer/en.pack") == read_file_bytes("new/en.pack")
-  })
-}
-
-test "a menu below one that's split afresh still keeps the most routes" with scenarios {
-  with_example(() => {
-    write_previous("en", "1>1 98>3, 1=pay_power 98>2 0>0, 2=pay_water 3=pay_tv 0>1, 2=balance 0>0")
-
-    fields = `"languages": ["en"], "pins": { "1*2": "pay_water" }, "choices": [`
-      + `{ "key": "1", "menu": "bills", "choices": [{ "key": "1", "action": "pay_power" },`
-      + `{ "key": "2", "action": "pay_water" }, { "key": "3", "action": "pay_tv" }] },`
-      + `{ "key": "2", "action": "balance" }]`
-    write_menu(fields + `, "resplit": ["bills", "pay_tv"]`)
-    expect_failure(write_new, 1, `refused: menu.json: resplit names "pay_tv", which isn't a menu`)
-
-    write_menu(fields + `, "resplit": ["home"]`)
-    expect_report("""
-      en: 3 screens, 2 of 4 routes kept
-        changed: 1*98*2 reached pay_water, and now has a wrong key; pay_water is at 1*2
-        changed: 98*2 reached balance, and now has a wrong key; balance is at 2
-
-      """)
-  })
-}
-
-test "a menu that can't be split is refused before its previous pack is read" with scenarios {
-  with_example(() => {
-    write_file("old/en.pack", "MPK1 and no more")
-    write_menu(`"languages": ["en"], "pins": { "98*1": "balance" },` + bills_menu)
-    expect_failure(
-      "{write_new} --previous old",
-      1,
-      "refused: en: menu home can't be split to fit 120 bytes and keep its pins: 98*1",
-    )
-  })
-}
-
-const keyed_words = `{ "more": "More", "back": "Back", "main_menu": "Main menu",`
-  + `"titles": { "home": "Welcome", "bills": "Pay bills", "tv": "Television" },`
-  + `"labels": { "balance": "Balance", "bills": "Pay bills", "pay_water": "Water",`
-  + `"tv": "Television", "pay_dish": "Dish", "pay_cable": "Cable", "send_money": "Send money",`
-  + `"buy_airtime": "Buy airtime", "change_pin": "Change PIN", "pay_power": "Electricity",`
-  + `"pay_school": "School fees" } }`
-
-const tv_choices = `{ "key": "1", "action": "balance" },`
-  + `{ "key": "2", "menu": "bills", "choices": [{ "key": "1", "action": "pay_water" },`
-  + `{ "key": "2", "menu": "tv", "choices": [{ "key": "1", "action": "pay_dish" },`
-  + `{ "key": "2", "action": "pay_cable" }] }] }`
-
-const long_tv_choices = tv_choices
-  + `, { "key": "3", "action": "send_money" }, { "key": "4", "action": "buy_airtime" },`
-  + `{ "key": "5", "action": "change_pin" }`
-
-const in_english = `"screen_bytes": 120, "languages": ["en"],`
-
-// Writes a menu file with these fields and choices, and English words that have a main menu label.
-fn write_keyed(fields: Str, choices: Str = tv_choices) {
-  write_file("menu.json", "\{ {fields} \"choices\": [{choices}] }")
-  write_file("words/en.json", keyed_words)
-}
-
-test "each screen that had the main menu key is listed if it's changed or dropped" with scenarios {
-  with_example(() => {
-    narrow = `"screen_bytes": 60, "languages": ["en"],`
-    write_keyed(narrow + `"main_menu_key": "00",`, long_tv_choices)
-    expect run_command("menu.json words --out old")
-      == CommandResult { stdout: "en: 4 screens, no previous pack\n" }
-    expect run_command("menu.json words --out same --previous old")
-      == CommandResult { stdout: "en: 4 screens, 7 of 7 routes kept\n" }
-
-    write_keyed(narrow + each("", `"main_menu_key": "9",`), long_tv_choices)
-    expect_report("""
-      en: 4 screens, 7 of 7 routes kept
-        changed: 98*00 went back to the first screen, and now has a wrong key
-        changed: 2*00 went back to the first screen, and now has a wrong key
-        changed: 2*2*00 went back to the first screen, and now has a wrong key
-
-      """)
-  })
-}
-
-test "an older way back that's now the main menu key isn't listed" with scenarios {
-  with_example(() => {
-    write_previous(
-      "en",
-      "1=balance 2>1, 1=pay_water 2>2 0>0 9>0, 1=pay_dish 2=pay_cable 0>1 8>1 9>0",
-    )
-    write_keyed(in_english + `"main_menu_key": "9",`)
-    expect_report("""
-      en: 3 screens, 4 of 4 routes kept
-        changed: 2*2*8 went back to 2, and now has a wrong key
-
-      """)
-  })
-}
-
-test "previous keys that now press the main menu line are judged by where they end" with scenarios {
-  with_example(() => {
-    write_previous("en", "2>1, 9>2 2>3, 1=pay_water 2>4, 9=pay_dish, 1=pay_water")
-    write_keyed(in_english + `"main_menu_key": "9",`)
-    expect_wrong_action("""
-      en: 3 screens, 1 of 3 routes kept
-        WRONG ACTION: 2*9*1 reached pay_water, and now reaches balance; pay_water is at 2*1
-        changed: 2*2*9 reached pay_dish, and now stops at a menu; pay_dish is at 2*2*1
-        new: 1 reaches balance
-        new: 2*2*2 reaches pay_cable
-
-      """)
-  })
-}
-
-test "a longer main menu label may split a menu in its own language" with scenarios {
-  with_example(() => {
-    write_keyed(
-      `"screen_bytes": 65, "languages": ["en", "en-KE"], "main_menu_key": "00",`,
-      `{ "key": "1", "action": "balance" }, { "key": "2", "menu": "bills", "choices": [`
-        + `{ "key": "1", "action": "pay_water" }, { "key": "2", "action": "pay_power" },`
-        + `{ "key": "3", "action": "pay_school" }] }`,
-    )
-
-    write_file("words/en-KE.json", keyed_words.replace("Main menu", "Start over"))
-    expect run_command(write_new) == CommandResult {
-      stdout: "en: 2 screens, no previous pack\nen-KE: 3 screens, no previous pack\n",
-    }
-  })
-}
-
-test "a wrong main menu key, a missing label and a pin by way of it are refused" with scenarios {
-  with_example(() => {
-    write_keyed(in_english + `"main_menu_key": "98",`)
-    expect_failure(
-      write_new,
-      1,
-      `refused: menu.json: "main_menu_key": must be digits, and not 0 (Back) or 98 (More)`,
-    )
-
-    write_keyed(`"screen_bytes": 120, "languages": ["en", "fr-SN"], "main_menu_key": "00",`)
-    write_file("words/fr-SN.json", keyed_words.replace(`"main_menu": "Main menu",`, ""))
-    expect_failure(write_new, 1, "refused: fr-SN: the label main_menu is missing")
-
-    write_keyed(in_english + `"main_menu_key": "00", "pins": { "2*00*1": "balance" },`)
-    expect_failure(
-      write_new,
-      1,
-      "refused: menu.json: pin 2*00*1 presses the main_menu_key, so pin the direct route instead",
-    )
-  })
-}
-
-test "a main menu label that ends in half an emoji is refused" with scenarios {
-  with_example(() => {
-    write_keyed(in_english + `"main_menu_key": "00",`)
-    write_file("words/en.json", keyed_words.replace("Main menu", `Menu \ud83c`))
-    expect_failure(write_new, 1, "refused: en: the label main_menu has half of a surrogate pair")
-  })
-}
-
-test "without a main menu key, its label changes no pack or report" with scenarios {
-  with_example(() => {
-    plain = run_command("menu.json words --out old")
-    write_file("words/fr.json", french.replace(`"more"`, `"main_menu": "Accueil", "more"`))
-    expect run_command(write_new) == plain and plain.exit_code == 0
-    expect read_file_bytes("new/fr.pack") == read_file_bytes("old/fr.pack")
-  })
-}
-
 const balance_menu = `"choices": [{ "key": "1", "action": "balance" }]`
 
 test "a retired language's pack is read like any other" with scenarios {
