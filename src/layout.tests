@@ -1,15 +1,24 @@
-import ./helpers { packed }
-import ./template { ByteLimit }
+import ./helpers { menu_json, packed }
 import ./walker { Walker }
 
-const menu_file: [u8] = embed "../example/menu.json"
 const french: [u8] = embed "../example/translations/fr.json"
+
+const example_choices = "1=balance 2=send_money 3>bills(1=pay_electricity 2=pay_water "
+  + "3=pay_school 4=pay_television 5=pay_insurance 6=pay_rent) 5=buy_airtime 6=change_pin"
 
 const example_pins = `"1": "balance", "3*2": "pay_water", "3*98*4": "pay_television"`
 
-fn french_pack(screen_bytes: ByteLimit, pins: Str = "", known: [Route] = []) -> Pack {
-  tree = Tree { ..menus.parse(menu_file.replace(example_pins, pins)), screen_bytes }
-  words = translations.parse(french, tree)
+fn french_pack(
+  screen_bytes: Int,
+  pins: Str = "",
+  known: [Route] = [],
+  main_menu_key: Str? = none,
+  choices: Str = example_choices,
+) -> Pack {
+  var fields: List<Text> = [`"values": { "name": 20 }`, "\"pins\": \{ {pins} }"]
+  if main_menu_key is some(key) { fields.push("\"main_menu_key\": \"{key}\"") }
+  tree = menus.parse(menu_json(choices, fields.map(field => field[..]), ["fr"], screen_bytes))
+  words = translations.parse(french.replace(`"more"`, `"main_menu": "Accueil", "more"`), tree)
   lay_out(tree, "fr", words, measure(tree, words), known)
 }
 
@@ -67,7 +76,7 @@ test "pins that no split can keep are named" {
 }
 
 // The jumps of the French pack that replaces these screens.
-fn steered(previous: Str, screen_bytes: ByteLimit = 999, pins: Str = "") -> Text {
+fn steered(previous: Str, screen_bytes: Int = 999, pins: Str = "") -> Text {
   known = Walker.routes(packed(previous).encode())
   french_pack(screen_bytes, pins, known).screens.map(jumps).join(", ")
 }
@@ -102,30 +111,19 @@ test "routes that don't fit are given up, and cause no refusal" {
     == french_pack(67).screens.map(jumps).join(", ")
 }
 
-// The French pack, with 9 as the main menu key. The home menu's choice `shared` gets that key too.
-fn keyed_pack(
-  screen_bytes: ByteLimit,
-  shared: Str = "",
-  pins: Str = "",
-  known: [Route] = [],
-) -> Pack {
-  source = menu_file
-    .replace(example_pins, pins)
-    .replace("\n    \{ \"key\": \"{shared}\"", `{ "key": "9"`)
-    .replace(`"values"`, `"main_menu_key": "9", "values"`)
-  tree = Tree { ..menus.parse(source), screen_bytes }
-  words = translations.parse(french.replace(`"more"`, `"main_menu": "Accueil", "more"`), tree)
-  lay_out(tree, "fr", words, measure(tree, words), known)
-}
+const airtime_at_9 = example_choices.replace("5=buy_airtime", "9=buy_airtime")
+const change_pin_at_9 = example_choices.replace("6=change_pin", "9=change_pin")
 
 test "a choice with the main menu key is refused if it can't be on the first screen" {
-  expect keyed_pack(120, "5").press(0, "9") == :action("buy_airtime")
-  expect keyed_pack(120, "6") fails NoLayout {
+  expect french_pack(120, main_menu_key: "9", choices: airtime_at_9).press(0, "9")
+    == :action("buy_airtime")
+  expect french_pack(120, main_menu_key: "9", choices: change_pin_at_9) fails NoLayout {
     reason: "menu home can't be split to fit 120 bytes "
       + "with change_pin on the first screen (its key is the main_menu_key)",
   }
 
-  expect keyed_pack(999, "6", `"98*5": "buy_airtime"`) fails NoLayout {
+  pins = `"98*5": "buy_airtime"`
+  expect french_pack(999, pins, main_menu_key: "9", choices: change_pin_at_9) fails NoLayout {
     reason: "menu home can't be split to fit 999 bytes "
       + "with change_pin on the first screen (its key is the main_menu_key) "
       + "and keep its pins: 98*5",
@@ -134,13 +132,14 @@ test "a choice with the main menu key is refused if it can't be on the first scr
 
 test "no previous route steers a choice with the main menu key off the first screen" {
   known = Walker.routes(packed("98>1, 2=send_money 9=buy_airtime 6=change_pin").encode())
-  expect keyed_pack(999, "5", known: known).screens.map(jumps).join(", ")
-    == "1 2 3>2 9 98>1, 6 0>0 9>0, 1 2 3 4 5 6 0>0 9>0"
+  built = french_pack(999, known: known, main_menu_key: "9", choices: airtime_at_9)
+  expect built.screens.map(jumps).join(", ") == "1 2 3>2 9 98>1, 6 0>0 9>0, 1 2 3 4 5 6 0>0 9>0"
 }
 
 test "the main menu line comes after Back, and takes room like any other" {
   home = "Bonjour xxxxxxxxxxxxxxxxxxxx"
-  expect Walker.longest_screens(keyed_pack(120).encode()) == [
+  built = french_pack(120, main_menu_key: "9")
+  expect Walker.longest_screens(built.encode()) == [
     "{home}\n1 Solde\n2 Envoyer de l'argent\n3 Payer une facture\n5 Acheter du crédit\n98 Suite",
     "{home}\n6 Changer le code secret\n0 Retour\n9 Accueil",
     "Payer une facture\n1 Électricité\n2 Eau\n3 Frais de scolarité\n4 Télévision\n"
@@ -148,18 +147,19 @@ test "the main menu line comes after Back, and takes room like any other" {
     "Payer une facture\n5 Assurance maladie\n6 Loyer\n0 Retour\n9 Accueil",
   ]
 
-  expect keyed_pack(120).screens.map(jumps).join(", ")
+  expect built.screens.map(jumps).join(", ")
     == "1 2 3>2 5 98>1, 6 0>0 9>0, 1 2 3 4 98>3 0>0 9>0, 5 6 0>2 9>0"
 }
 
 test "a choice that doesn't fit beside the main menu line is named" {
-  _ = keyed_pack(77)
-  expect keyed_pack(76) fails NoLayout {
+  _ = french_pack(77, main_menu_key: "9")
+  expect french_pack(76, main_menu_key: "9") fails NoLayout {
     reason: "menu home can't be split to fit 76 bytes: a screen with only send_money takes 78",
   }
 }
 
 test "a route that would go by way of the main menu line doesn't steer" {
   previous = each("3>1, 9>2, 98>3, 6=change_pin", "98>1, 9>2, 1=balance")
-  expect keyed_pack(999, known: Walker.routes(packed(previous).encode())) == keyed_pack(999)
+  known = Walker.routes(packed(previous).encode())
+  expect french_pack(999, known: known, main_menu_key: "9") == french_pack(999, main_menu_key: "9")
 }
