@@ -90,3 +90,31 @@ test "a null label that's used is named" with scenarios {
     expect_failure(write_new, 1, "refused: en: the label of pay_water isn't text")
   })
 }
+
+test "a label that fits on no screen beside the longest name is named" with scenarios {
+  with_example(() => {
+    write_menu(
+      "1=balance 2=send_money 3=buy_airtime",
+      [`"values": { "name": 20 }`],
+      screen_bytes: 51,
+    )
+    write_words("en", Words {
+      titles: `home=Hello {name}`,
+      labels: "balance=Balance, send_money=Send money to them, buy_airtime=Topup",
+    })
+
+    expect_failure(
+      write_new,
+      1,
+      "refused: en: menu home can't be split to fit 51 bytes: a screen with only send_money takes 62",
+    )
+  })
+}
+
+test "a blank label of More is refused, even if no screen would show it" with scenarios {
+  with_example(() => {
+    write_menu("1=send_money 2>bills(1=balance)")
+    write_words("en", Words { more: " " })
+    expect_failure(write_new, 1, "refused: en: the label of More is blank")
+  })
+}

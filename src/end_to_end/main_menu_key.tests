@@ -112,3 +112,15 @@ test "without a main menu key, its label changes no pack or report" with scenari
     expect contents_of("new/fr.pack") == contents_of("old/fr.pack")
   })
 }
+
+test "a pinned home choice may have the main menu key, and U+FFFD in its label" with scenarios {
+  with_example(() => {
+    write_menu("2>bills(1=balance) 9=send_money", [
+      `"main_menu_key": "9"`,
+      `"pins": { "9": "send_money" }`,
+    ])
+
+    replace_in("words/en.json", "Send money", "Send money \u{fffd}")
+    expect run_command(write_new) == CommandResult { stdout: "en: 2 screens, no previous pack\n" }
+  })
+}

@@ -2,7 +2,8 @@
 import server/scenarios { main_host, write_file }
 import ../helpers { packed }
 import ./fixtures {
-  expect_failure, expect_report, replace_old, with_example, write_menu, write_new, write_previous,
+  expect_failure, expect_report, replace_in, replace_old, with_example, write_menu, write_new,
+  write_previous,
 }
 
 fn misnamed(name: Str) -> Text {
@@ -89,5 +90,14 @@ test "a file in the previous folder that can't be read stops the run" with scena
     main_host().edit_disk(disk => { disk.denied = ["old/notes.txt"] })
     write_menu("1=balance")
     expect_failure(replace_old, 2, `"old/notes.txt": access is denied`)
+  })
+}
+
+test "a previous pack with one changed letter stops the run" with scenarios {
+  with_example(() => {
+    write_previous("en", "1>1 2=balance 4=cheque_book, 1=send_money 0>0")
+    replace_in("old/en.pack", "balance", "balanse")
+    write_menu("1=send_money 2>bills(1=balance)", [`"retired": ["cheque_book"]`])
+    expect_failure(replace_old, 2, "the previous en.pack can't be read: its checksum is wrong")
   })
 }

@@ -1,5 +1,5 @@
 // What the report says of each language's routes and ways back.
-import server/scenarios { run_command, write_file }
+import server/scenarios { CommandResult, run_command, write_file }
 import ./fixtures {
   contents_of, expect_report, expect_wrong_action, replace_in, replace_old, with_example,
   write_menu, write_previous,
@@ -76,5 +76,26 @@ test "changed ways back come between the changed routes and the new ones" with s
         new: 2*9 reaches pay_rent
 
       """)
+  })
+}
+
+test "a key that one release frees may get a new action in the next" with scenarios {
+  with_example(() => {
+    write_previous("en", "1>1 2=balance 4=cheque_book, 1=send_money 0>0")
+    write_menu("1=send_money 2>bills(1=balance)", [`"retired": ["cheque_book"]`])
+    expect_report("""
+      en: 2 screens, 0 of 3 routes kept
+        changed: 2 reached balance, and now stops at a menu; balance is at 2*1
+        changed: 4 reached cheque_book, and now has a wrong key; cheque_book is gone
+        changed: 1*1 reached send_money, and now reaches it before the last key; send_money is at 1
+
+      """)
+
+    // Nothing is said of the new route to balance, or of a retired action that's still offered.
+    write_menu("1=send_money 2>bills(1=balance) 4=take_loan 5=balance", [
+      `"retired": ["send_money"]`,
+    ])
+    expect run_command("menu.json words --out newer --previous new")
+      == CommandResult { stdout: "en: 2 screens, 2 of 2 routes kept\n  new: 4 reaches take_loan\n" }
   })
 }

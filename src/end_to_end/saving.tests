@@ -1,6 +1,11 @@
 // The packs are saved together or not at all, and nothing else is touched.
-import server/scenarios { check_all_or_nothing, check_concurrent, run_command, write_file }
-import ./fixtures { contents_of, expect_failure, replace_in, replace_old, with_example, write_new }
+import server/scenarios {
+  CommandResult, check_all_or_nothing, check_concurrent, run_command, write_file,
+}
+import ./fixtures {
+  Words, contents_of, expect_failure, replace_in, replace_old, with_example, write_menu, write_new,
+  write_words,
+}
 
 test "a folder that's already there is left alone" with scenarios {
   with_example(() => expect_failure("menu.json words --out words", 3, "words: it already exists"))
@@ -26,5 +31,34 @@ test "two runs at once don't mix their packs" with scenarios {
   with_example(() => {
     write_file("narrow.json", contents_of("menu.json").replace("120", "110"))
     check_concurrent(write_new, "narrow.json words --out new", busy: ["in progress"])
+  })
+}
+
+test "only a language whose words need it is split, and a second run is refused" with scenarios {
+  with_example(() => {
+    write_menu(
+      "1=balance 2=send_money 3=buy_airtime",
+      [`"values": { "name": 20 }`],
+      languages: ["en", "fr"],
+      screen_bytes: 51,
+    )
+
+    write_words("en", Words {
+      titles: `home=Hello {name}`,
+      labels: "balance=Balance, send_money=Send, buy_airtime=Topup",
+    })
+
+    write_words("fr", Words {
+      more: "Suite",
+      back: "Retour",
+      titles: `home=Salut {name}`,
+      labels: "balance=Solde, send_money=Envoi, buy_airtime=Crédit",
+    })
+
+    expect run_command(write_new) == CommandResult {
+      stdout: "en: 1 screen, no previous pack\nfr: 2 screens, no previous pack\n",
+    }
+
+    expect_failure(write_new, 3, "new: it already exists")
   })
 }
