@@ -8,6 +8,7 @@ import io
 import printf
 import system
 import ./comparison
+import ./failure { Failure, read_input }
 import ./layout
 import ./menus { Name, Tree }
 import ./pack { Pack }
@@ -15,6 +16,7 @@ import ./rehearsal
 import ./rules { Approved }
 import ./translations
 import ./walker { Route, Survey, Walker }
+import ./previous_packs
 
 // Only `save` writes files, and it takes only packs that have been approved.
 claim never uses files except [files.read, save]
@@ -42,13 +44,6 @@ Options is cli.Cli {
 // What was found by comparing packs. `has_wrong_action` says that a line of it needs consent.
 data Report { text: Text, has_wrong_action: Bool = false }
 
-// Each holds the message for the user.
-type Failure = refused(Text) | unreadable(Text) | unwritten(Text)
-
-fn read(path: Path) -> List<u8> {
-  io.read(path) catch e { fail Failure.unreadable("{e}") }
-}
-
 // Returns the language's pack, and the survey of the previous one that steered it.
 fn build(tree: Tree, language: Name, folder: Path, previous: [u8]?) -> (Approved, Survey?) {
   claim if succeeds {
@@ -59,82 +54,17 @@ fn build(tree: Tree, language: Name, folder: Path, previous: [u8]?) -> (Approved
     last translations.parse returned words and identical(result.0.words, words)
   }
 
-  source = read("{folder}/{language}.json")
+  source = read_input("{folder}/{language}.json")
   words = translations.parse(source, tree) catch e {
     fail Failure.refused("{language}: {e.reason}")
   }
 
   outline = layout.measure(tree, words) catch e { fail Failure.refused("{language}: {e.reason}") }
 
-  survey = previous.map(old_bytes => survey_previous(language, old_bytes))
+  survey = previous.map(old_bytes => previous_packs.survey_pack(language, old_bytes))
   known: [Route] = if survey is some(found) { found.routes } else { [] }
   candidate = layout.lay_out(tree, language, words, outline, known)
   (rehearsal.rehearse(candidate, tree, words), survey)
-}
-
-fn path_in(folder: Path, name: Str) -> Path { "{folder}/{name}" }
-
-// Whether this was found not to be a plain file, or else not to begin as a pack does.
-spec fn is_no_pack(path: Path) -> Bool {
-  is_no_file = any io.stat(seen) returned found {
-    seen == path and found is some(stat) and stat.kind is not :file
-  }
-
-  is_no_file or any io.File.read_exact(file, at, size) returned start {
-    file.name == path.display() and at == 0 and size == 4 and start != "MPK1".bytes
-  }
-}
-
-// Only a plain file is opened, since a pipe would be waited on. A broken link can't be read.
-fn is_pack(path: Path) -> Bool {
-  stat = io.stat(path) else fail io.error(path, :missing)
-  stat.kind is :file and io.open(path).read_exact(0, pack.magic.size) == pack.magic
-}
-
-// Each language's pack in a folder.
-fn read_packs(folder: Path) -> Map<Text, List<u8>> {
-  // None is skipped, whatever its name.
-  claim if succeeds {
-    last io.list_names returned names and every name in names {
-      match name.strip_suffix(".pack") {
-        some(language) => result.has(language)
-        none => is_no_pack(path_in(folder, name))
-      }
-    }
-  }
-
-  names = io.list_names(folder) catch e { fail Failure.unreadable("{e}") }
-
-  var packs = Map<Text, List<u8>>()
-  for name in names {
-    path = path_in(folder, name)
-    if name.strip_suffix(".pack") is some(language) {
-      packs[language] = read(path)
-    } else {
-      is_misnamed = is_pack(path) catch e { fail Failure.unreadable("{e}") }
-      if is_misnamed {
-        fail Failure.unreadable("the previous {name} is a pack, but isn't named LANGUAGE.pack")
-      }
-    }
-  }
-
-  if packs.is_empty() { fail Failure.unreadable("the previous folder has no packs") }
-  packs
-}
-
-fn survey_previous(language: Str, previous: [u8]) -> Survey {
-  file = "the previous {language}.pack"
-  survey = Walker.survey(previous) catch e {
-    fail Failure.unreadable("{file} can't be read: {e.reason}")
-  }
-
-  if survey.language != language {
-    fail Failure.unreadable(
-      "{file} isn't named for the language inside it, which is \"{survey.language}\""
-    )
-  }
-
-  survey
 }
 
 fn lost_refusal(language: Str, lost: [Text]) -> Failure {
@@ -247,7 +177,7 @@ spec fn may_go(language: Text, previous: [u8], tree: Tree) -> Bool {
 fn check_retired(language: Text, previous: [u8], tree: Tree) {
   claim if succeeds { may_go(language, previous, tree) }
 
-  survey = survey_previous(language, previous)
+  survey = previous_packs.survey_pack(language, previous)
   if not tree.retired_languages.has(language) {
     fail Failure.refused(
       "{language}: this language has a previous pack, but isn't in languages or retired_languages"
@@ -303,7 +233,7 @@ fn run(options: Options) {
   // found no wrong action that the bank hasn't accepted.
   claim before save(_, packs, _) {
     options.previous is none
-      or last read_packs returned previous
+      or last previous_packs.read_packs returned previous
         and last prepare returned prepared
         and are_reviewed(packs, previous, prepared.1)
         and not prepared.1.has_wrong_action
@@ -312,7 +242,7 @@ fn run(options: Options) {
   // No language, and none of its actions, goes unless the menu file retires it.
   claim before save(_, _, _) {
     options.previous is none
-      or last read_packs returned previous
+      or last previous_packs.read_packs returned previous
         and last menus.parse returned tree
         and keeps_languages(tree, previous)
   }
@@ -327,11 +257,11 @@ fn run(options: Options) {
     last prepare returned prepared and io.printed() == prepared.1.text.bytes
   }
 
-  source = read(options.menu.path())
+  source = read_input(options.menu.path())
   tree = menus.parse(source) catch e { fail Failure.refused("{options.menu}: {e.reason}") }
 
   previous = if options.previous is some(folder) {
-    read_packs(folder.path())
+    previous_packs.read_packs(folder.path())
   } else {
     Map<Text, List<u8>>()
   }
@@ -350,8 +280,8 @@ fn run(options: Options) {
 
 fn main() -> u8 {
   options = cli.read<Options>("menupacks", reject_repeats: true) catch e { return cli.report(e) }
-  run(options) catch failure {
-    return match failure {
+  run(options) catch e {
+    return match e {
       :refused(message) => io.report(1, "menupacks: refused: {system.unquoted_line(message)}")
       :unreadable(message) => io.report(2, "menupacks: {system.unquoted_line(message)}")
       :unwritten(message) => io.report(3, "menupacks: {system.unquoted_line(message)}")
