@@ -1,7 +1,6 @@
 // Uses the old walker to find what a new pack does with the keys of the previous one.
 import printf
-import ./consent { Consent, accepts }
-import ./menus { Pin }
+import ./consent { Consent, Reassignment, accepts }
 import ./pack { Jump, Pack }
 import ./walker { Ending, Route, Survey, Walker, WayBack }
 
@@ -183,13 +182,13 @@ pub fn Comparison.lost_actions(self, retired: Set<Text>) -> List<Text> {
 }
 
 // Whether the bank has accepted each action that the previous pack's keys now start, and didn't.
-pub spec fn Comparison.is_accepted(self, entries: [Pin]) -> Bool {
+pub spec fn Comparison.is_accepted(self, entries: [Reassignment]) -> Bool {
   opaque
 
   @are_routes_accepted(entries) and @are_ways_accepted(entries) and @is_help_accepted(entries)
 }
 
-spec fn Comparison.are_routes_accepted(self, entries: [Pin]) -> Bool {
+spec fn Comparison.are_routes_accepted(self, entries: [Reassignment]) -> Bool {
   every route in @previous.routes {
     every action: Text {
       if action != route.action and @next.starts(route.keys, action) {
@@ -199,7 +198,7 @@ spec fn Comparison.are_routes_accepted(self, entries: [Pin]) -> Bool {
   }
 }
 
-spec fn Comparison.are_ways_accepted(self, entries: [Pin]) -> Bool {
+spec fn Comparison.are_ways_accepted(self, entries: [Reassignment]) -> Bool {
   every way in @previous.ways_back {
     if is_diverted(way, @next) and @next.place_after(way.screen + [way.key]) is :action(action) {
       accepts(entries, way.screen + [way.key], action)
@@ -207,7 +206,7 @@ spec fn Comparison.are_ways_accepted(self, entries: [Pin]) -> Bool {
   }
 }
 
-spec fn Comparison.is_help_accepted(self, entries: [Pin]) -> Bool {
+spec fn Comparison.is_help_accepted(self, entries: [Reassignment]) -> Bool {
   every keys in @previous.help_screens {
     every action: Text {
       if @next.starts(keys, action) { accepts(entries, keys, action) }

@@ -87,7 +87,7 @@ test "help screens come between the ways back and the new actions" {
 test "only a wrong action can be accepted, and its route still isn't kept" {
   found = compared("1=a 2=b 3>1 5>2 9>0, 1=c, 0>0", "1=b 2=a 3=c 5=a 9=b")
   entries = [("1", "b"), ("2", "b"), ("3", "c"), ("5", "a"), ("9", "b")]
-  given = Consent(entries.map(((key, action)) => Pin { keys: [key], action }))
+  given = Consent(entries.map(((key, action)) => Reassignment { keys: [key], action }))
   expect found.summary() == "0 of 3 routes kept"
   expect found.details(given)
     == "  accepted: 1 reached a, and now reaches b; a is at 2\n"
@@ -99,7 +99,11 @@ test "only a wrong action can be accepted, and its route still isn't kept" {
 
 test "each kind of wrong action needs its own consent, and nothing else does" {
   found = compared("1=a 2=b 3>1 5>2 8>0 9>0, 1=c, 0>0", "1=b 3=c 4=a 5=a 9=b")
-  entries = [("1", "b"), ("5", "a"), ("9", "b")].map(((key, action)) => Pin { keys: [key], action })
+  entries = [("1", "b"), ("5", "a"), ("9", "b")].map(((key, action)) => Reassignment {
+    keys: [key],
+    action,
+  })
+
   expect not found.has_wrong_action(Consent(entries))
 
   left_out = each("1", "5", "9")

@@ -1,7 +1,7 @@
 fn keys(dialed: Str) -> List<Text> { dialed.split('*').map(key => Text(key)) }
 
 fn covers(entries: [(Str, Str)], dialed: Str, action: Text) -> Bool {
-  Consent(entries.map(entry => Pin { keys: keys(entry.0), action: entry.1 }))
+  Consent(entries.map(entry => Reassignment { keys: keys(entry.0), action: entry.1 }))
     .covers(keys(dialed), action)
 }
 

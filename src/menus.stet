@@ -1,6 +1,6 @@
 // The menu file: the tree of menus and actions that all the languages share.
 import json { Json }
-import ./consent { Consent }
+import ./consent { Consent, Reassignment }
 import ./json_entries
 import ./pack { back_key, more_key }
 import ./template { ByteLimit }
@@ -22,8 +22,7 @@ pub data Menu { name: Name, items: List<Item> }
 pub data Item { key: Key, target: Target, pinned: Pinned? = none }
 pub type Target = action(Text) | menu(Menu)
 
-// Keys that customers have memorized, and the action that they have to reach, or if they're
-// reassigned, may now start.
+// Keys that customers have memorized, and the action that they have to reach.
 pub data Pin { keys: List<Text>, action: Text }
 
 // The page of its menu, from 0, that a pin needs an item to be on. `by` is that pin's keys.
@@ -82,7 +81,7 @@ spec fn is_read_from(tree: Tree, given: TreeJson) -> Bool {
     and tree.main_menu_key == given.main_menu_key
     and has_choices(tree.home, given.choices)
     and are_pins(tree.pins, given.pins)
-    and are_pins(tree.reassigned.entries, given.reassigned)
+    and are_reassignments(tree.reassigned.entries, given.reassigned)
     and every name: Text { tree.resplit.has(name) == given.resplit.has(name) }
     and every action: Text { tree.retired.has(action) == given.retired.has(action) }
     and every language: Text {
@@ -92,15 +91,21 @@ spec fn is_read_from(tree: Tree, given: TreeJson) -> Bool {
 
 spec fn are_pins(pins: [Pin], given: Map<Text, Text>) -> Bool {
   listed = given.entry_list()
-  pins.size == listed.size
-    and every at, pin in pins { is_pin(pin, listed[at].key, listed[at].value) }
+  pins.size == listed.size and every at, pin in pins {
+    are_dialed_as(pin.keys, listed[at].key) and pin.action == listed[at].value
+  }
 }
 
-spec fn is_pin(pin: Pin, dialed: Str, action: Str) -> Bool {
-  keys = dialed.parts('*')
-  pin.action == action
-    and pin.keys.size == keys.size
-    and every at, key in pin.keys { key.bytes == keys[at] }
+spec fn are_reassignments(entries: [Reassignment], given: Map<Text, Text>) -> Bool {
+  listed = given.entry_list()
+  entries.size == listed.size and every at, entry in entries {
+    are_dialed_as(entry.keys, listed[at].key) and entry.action == listed[at].value
+  }
+}
+
+spec fn are_dialed_as(keys: [Text], dialed: Str) -> Bool {
+  written = dialed.parts('*')
+  keys.size == written.size and every at, key in keys { key.bytes == written[at] }
 }
 
 pub fn parse(source: [u8]) -> Tree {
@@ -142,7 +147,7 @@ fn build_tree(given: TreeJson) -> Tree {
 
   var home = build_menu("home", given.choices), pins = List<Pin>()
   for dialed, action in given.pins {
-    pin = read_pin(dialed, action)
+    pin = Pin { keys: split_keys(dialed), action }
     home.place_pin(pin, 0, given.main_menu_key)
     pins.push(pin)
   }
@@ -168,16 +173,14 @@ fn build_tree(given: TreeJson) -> Tree {
   }
 }
 
-fn read_pin(dialed: Str, action: Str) -> Pin {
-  Pin { keys: dialed.split('*').map(key => Text(key)), action }
-}
+fn split_keys(dialed: Str) -> List<Text> { dialed.split('*').map(key => Text(key)) }
 
-fn read_reassigned(given: Map<Text, Text>) -> List<Pin> {
-  claim if succeeds { are_pins(result, given) }
+fn read_reassigned(given: Map<Text, Text>) -> List<Reassignment> {
+  claim if succeeds { are_reassignments(result, given) }
 
-  var entries = List<Pin>()
+  var entries = List<Reassignment>()
   for dialed, action in given {
-    entry = read_pin(dialed, action)
+    entry = Reassignment { keys: split_keys(dialed), action }
     if not entry.keys.all(key => is_digits(key)) {
       fail BadMenus {
         reason: "reassigned has the keys \"{dialed}\", which aren't digits joined by *",
