@@ -5,83 +5,85 @@ import ./pack { Jump, Pack }
 import ./walker { Ending, Route, Survey, Walker, WayBack }
 
 // A route of the previous pack, where its keys lead now, and the keys that now reach its action.
-pub data Change { route: Route, ending: Ending, new_keys: List<Text>? }
+pub data ChangedRoute { route: Route, ending: Ending, new_keys: List<Text>? }
 
 // A way back of the previous pack that no longer goes where it did, and where it leads now.
-pub data Detour { way: WayBack, ending: Ending }
+pub data ChangedWayBack { way: WayBack, ending: Ending }
 
-// The keys to a help screen of the previous pack, and the action that they now start.
-pub data Takeover { keys: List<Text>, action: Text }
+// The keys to a help screen of the previous pack, which is one with no action on or below it, and
+// the action that they now start.
+pub data ChangedHelpScreen { keys: List<Text>, action: Text }
 
 // What the pack `next` does with all that the walker found in the previous one.
 pub type Comparison {
   pub readonly previous: ProofOnly<Survey>,
   pub readonly next: ProofOnly<Pack>,
   previous_count: Size,
-  pub readonly changes: List<Change>,
-  pub readonly detours: List<Detour>,
-  pub readonly takeovers: List<Takeover>,
-  added: List<Route>,  // The routes to actions that the previous pack didn't have.
+  pub readonly changed_routes: List<ChangedRoute>,
+  pub readonly changed_ways_back: List<ChangedWayBack>,
+  pub readonly changed_help_screens: List<ChangedHelpScreen>,
+  new_routes: List<Route>,  // The routes to actions that the previous pack didn't have.
 }
   claim @previous_count == @previous.routes.size
 
-  // The changes are exactly the previous routes that no longer lead to their action.
+  // These are exactly the previous routes that no longer lead to their action.
   claim every route in @previous.routes {
-    @next.leads_to(route.keys, route.action) or any change in @changes { change.route == route }
+    @next.leads_to(route.keys, route.action)
+      or any change in @changed_routes { change.route == route }
   }
 
-  claim every change in @changes {
+  claim every change in @changed_routes {
     @previous.routes.has(change.route)
       and not @next.leads_to(change.route.keys, change.route.action)
   }
 
   // What's said of each is true: the action that its keys now start, and the keys to use instead.
-  claim every change in @changes {
+  claim every change in @changed_routes {
     every action: Text {
       (change.ending == :action(action)) == @next.starts(change.route.keys, action)
     }
   }
 
-  claim every change in @changes {
+  claim every change in @changed_routes {
     if change.new_keys is some(keys) { @next.leads_to(keys, change.route.action) }
   }
 
-  // The detours are exactly the previous ways back that now do something else.
+  // These are exactly the previous ways back that now do something else.
   claim every way in @previous.ways_back {
-    not is_diverted(way, @next) or any detour in @detours { detour.way == way }
+    not is_diverted(way, @next) or any change in @changed_ways_back { change.way == way }
   }
 
-  claim every detour in @detours {
-    @previous.ways_back.has(detour.way) and is_diverted(detour.way, @next)
+  claim every change in @changed_ways_back {
+    @previous.ways_back.has(change.way) and is_diverted(change.way, @next)
   }
 
   // What's said of each is true.
-  claim every detour in @detours {
-    match @next.place_after(detour.way.screen + [detour.way.key]) {
-      some(:action(name)) => detour.ending == :action(name)
-      some(:screen(_)) => detour.ending is :screen
-      none => detour.ending is :wrong_key
+  claim every change in @changed_ways_back {
+    match @next.place_after(change.way.keys()) {
+      some(:action(name)) => change.ending == :action(name)
+      some(:screen(_)) => change.ending is :screen
+      none => change.ending is :wrong_key
     }
   }
 
-  // The takeovers are exactly the previous help screens whose keys now start an action.
+  // These are exactly the previous help screens whose keys now start an action.
   claim every keys in @previous.help_screens {
     every action: Text {
       if @next.starts(keys, action) {
-        any takeover in @takeovers { takeover.keys == keys and takeover.action == action }
+        any change in @changed_help_screens { change.keys == keys and change.action == action }
       }
     }
   }
 
-  claim every takeover in @takeovers {
-    @previous.help_screens.has(takeover.keys) and @next.starts(takeover.keys, takeover.action)
+  claim every change in @changed_help_screens {
+    @previous.help_screens.has(change.keys) and @next.starts(change.keys, change.action)
   }
 
 // Whether the keys to the way's screen still lead to a screen, and from there its key doesn't lead
 // to where the keys of its old destination do.
 spec fn is_diverted(way: WayBack, next: Pack) -> Bool {
   next.place_after(way.screen) is :screen(_)
-    and next.place_after(way.screen + [way.key]) != next.place_after(way.screen[..way.depth])
+    and next.place_after(way.keys()) != next.place_after(way.destination())
 }
 
 // All that the walker says of the new pack's bytes is checked against the pack itself. If they
@@ -102,13 +104,15 @@ pub fn compare(before: Survey, next: Pack) -> Comparison {
 
   // The routes are reversed so that, of several routes to one action, the first is kept.
   keys_to = Map.of(after.reversed(), route => (route.action, route.keys))
-  changes = List.filled_by(changed.size, at => Change {
+  changed_routes = List.filled_by(changed.size, at => ChangedRoute {
     route: changed[at],
     ending: endings[at],
     new_keys: keys_to.get(changed[at].action),
   })
 
-  if not changes.all(change => change.ending == ending_of(next.walk(change.route.keys))) {
+  if not changed_routes.all(
+    change => change.ending == ending_of(next.follow_ignoring_leftovers(change.route.keys))
+  ) {
     panic("the walker and the pack disagree on where keys lead")
   }
 
@@ -117,23 +121,23 @@ pub fn compare(before: Survey, next: Pack) -> Comparison {
     previous: proof_only(before),
     next: proof_only(next),
     previous_count: before.routes.size,
-    changes,
-    detours: before.ways_back.filter_map(way => detour_of(way, next)),
-    takeovers: before.help_screens.filter_map(keys => takeover_of(keys, next)),
-    added: after.filter(route => not known.has(route.action)),
+    changed_routes,
+    changed_ways_back: before.ways_back.filter_map(way => way_back_change(way, next)),
+    changed_help_screens: before.help_screens.filter_map(keys => help_screen_change(keys, next)),
+    new_routes: after.filter(route => not known.has(route.action)),
   }
 }
 
-fn detour_of(way: WayBack, next: Pack) -> Detour? {
-  :screen(from) = next.follow(way.screen) else return none
+fn way_back_change(way: WayBack, next: Pack) -> ChangedWayBack? {
+  :screen(from) = next.follow_exactly(way.screen) else return none
   place = next.press(from, way.key)
-  if place == next.follow(way.screen[..way.depth]) { return none }
-  Detour { way, ending: ending_of(place) }
+  if place == next.follow_exactly(way.destination()) { return none }
+  ChangedWayBack { way, ending: ending_of(place) }
 }
 
-fn takeover_of(keys: [Text], next: Pack) -> Takeover? {
-  :action(action) = next.walk(keys) else return none
-  Takeover { keys, action }
+fn help_screen_change(keys: [Text], next: Pack) -> ChangedHelpScreen? {
+  :action(action) = next.follow_ignoring_leftovers(keys) else return none
+  ChangedHelpScreen { keys, action }
 }
 
 fn ending_of(place: Jump?) -> Ending {
@@ -173,11 +177,13 @@ pub fn Comparison.lost_actions(self, retired: Set<Text>) -> List<Text> {
 
   // Only an action that isn't retired is listed, and only if no new keys were found for it.
   claim every action in result {
-    not retired.has(action)
-      and any change in @changes { change.route.action == action and change.new_keys is none }
+    not retired.has(action) and any change in @changed_routes {
+      change.route.action == action and change.new_keys is none
+    }
   }
 
-  gone = @changes.filter(change => change.new_keys is none).map(change => change.route.action)
+  gone =
+    @changed_routes.filter(change => change.new_keys is none).map(change => change.route.action)
   Set.of(gone).difference(retired).keys()
 }
 
@@ -200,8 +206,8 @@ spec fn Comparison.are_routes_accepted(self, entries: [Reassignment]) -> Bool {
 
 spec fn Comparison.are_ways_accepted(self, entries: [Reassignment]) -> Bool {
   every way in @previous.ways_back {
-    if is_diverted(way, @next) and @next.place_after(way.screen + [way.key]) is :action(action) {
-      accepts(entries, way.screen + [way.key], action)
+    if is_diverted(way, @next) and @next.place_after(way.keys()) is :action(action) {
+      accepts(entries, way.keys(), action)
     }
   }
 }
@@ -221,58 +227,60 @@ pub fn Comparison.has_wrong_action(self, given: Consent) -> Bool {
   prove every route in @previous.routes {
     every action: Text {
       if action != route.action and @next.starts(route.keys, action) {
-        any change in @changes { change.route == route and change.ending == :action(action) }
+        any change in @changed_routes { change.route == route and change.ending == :action(action) }
       }
     }
   } by {
     route_has_change(self, route, action)
   }
 
-  @changes.any(change => change.is_wrong(given))
-    or @detours.any(detour => detour.is_wrong(given))
-    or @takeovers.any(takeover => not given.covers(takeover.keys, takeover.action))
+  @changed_routes.any(change => change.is_wrong(given))
+    or @changed_ways_back.any(change => change.is_wrong(given))
+    or @changed_help_screens.any(change => not given.covers(change.keys, change.action))
 }
 
 proof fn route_has_change(found: Comparison, route: Route, action: Text) {
   require found.previous.routes.has(route) and action != route.action
   require found.next.starts(route.keys, action)
-  claim any change in found.changes { change.route == route and change.ending == :action(action) }
+  claim any change in found.changed_routes {
+    change.route == route and change.ending == :action(action)
+  }
 
   prove if found.next.leads_to(route.keys, route.action) {
     found.next.starts(route.keys, route.action)
   }
 
-  prove found.next.walk(route.keys) == :action(action)
+  prove found.next.follow_ignoring_leftovers(route.keys) == :action(action)
 }
 
-fn Change.is_wrong(self, given: Consent) -> Bool {
+fn ChangedRoute.is_wrong(self, given: Consent) -> Bool {
   @ending is :action(other) and other != @route.action and not given.covers(@route.keys, other)
 }
 
-fn Detour.is_wrong(self, given: Consent) -> Bool {
-  @ending is :action(name) and not given.covers(@way.screen + [@way.key], name)
+fn ChangedWayBack.is_wrong(self, given: Consent) -> Bool {
+  @ending is :action(name) and not given.covers(@way.keys(), name)
 }
 
 pub fn Comparison.summary(self) -> Text {
-  "{@previous_count - @changes.size} of {@previous_count} routes kept"
+  "{@previous_count - @changed_routes.size} of {@previous_count} routes kept"
 }
 
-// An indented line for each change, each detour, each takeover and each new action, in that order.
+// An indented line for each changed route, way back and help screen, and then each new action.
 pub fn Comparison.details(self, given: Consent) -> Text {
-  claim every change in @changes { result.contains(change.line(given)) }
-  claim every detour in @detours { result.contains(detour.line(given)) }
-  claim every takeover in @takeovers { result.contains(takeover.line(given)) }
+  claim every change in @changed_routes { result.contains(change.line(given)) }
+  claim every change in @changed_ways_back { result.contains(change.line(given)) }
+  claim every change in @changed_help_screens { result.contains(change.line(given)) }
 
   var lines = ""
-  for change in @changes { lines.add(change.line(given)) }
-  for at, detour in @detours {
-    invariant every done in @detours[..at] { lines.contains(done.line(given)) }
+  for change in @changed_routes { lines.add(change.line(given)) }
+  for at, change in @changed_ways_back {
+    invariant every done in @changed_ways_back[..at] { lines.contains(done.line(given)) }
 
-    lines.add(detour.line(given))
+    lines.add(change.line(given))
   }
 
-  for takeover in @takeovers { lines.add(takeover.line(given)) }
-  for route in @added {
+  for change in @changed_help_screens { lines.add(change.line(given)) }
+  for route in @new_routes {
     lines.add("  new: {dialed(route.keys)} reaches {printable(route.action)}\n")
   }
 
@@ -292,7 +300,7 @@ spec fn is_marked(line: Str, keys: [Text], started: Text?, given: Consent) -> Bo
     and line.starts_with("  WRONG ACTION: ") == (started is not none and not is_accepted)
 }
 
-pub fn Change.line(self, given: Consent) -> Text {
+pub fn ChangedRoute.line(self, given: Consent) -> Text {
   claim match @ending {
     :action(other) if other != @route.action => is_marked(result, @route.keys, other, given)
     else => is_marked(result, @route.keys, none, given)
@@ -315,26 +323,26 @@ pub fn Change.line(self, given: Consent) -> Text {
   "  {kind}: {dialed(@route.keys)} reached {action}, and now {now}; {action} {instead}\n"
 }
 
-pub fn Detour.line(self, given: Consent) -> Text {
+pub fn ChangedWayBack.line(self, given: Consent) -> Text {
   claim match @ending {
-    :action(name) => is_marked(result, @way.screen + [@way.key], name, given)
-    else => is_marked(result, @way.screen + [@way.key], none, given)
+    :action(name) => is_marked(result, @way.keys(), name, given)
+    else => is_marked(result, @way.keys(), none, given)
   }
 
   // The line says which way back it's about.
-  claim result.contains(": {dialed(@way.screen + [@way.key])} went back to ")
+  claim result.contains(": {dialed(@way.keys())} went back to ")
 
   (kind, now) = match @ending {
-    :action(name) => (mark(@way.screen + [@way.key], name, given), "reaches {printable(name)}")
+    :action(name) => (mark(@way.keys(), name, given), "reaches {printable(name)}")
     :screen => ("changed", "stops at another menu")
     :wrong_key => ("changed", "has a wrong key")
   }
 
-  destination = if @way.depth == 0 { "the first screen" } else { dialed(@way.screen[..@way.depth]) }
-  "  {kind}: {dialed(@way.screen + [@way.key])} went back to {destination}, and now {now}\n"
+  destination = if @way.depth == 0 { "the first screen" } else { dialed(@way.destination()) }
+  "  {kind}: {dialed(@way.keys())} went back to {destination}, and now {now}\n"
 }
 
-pub fn Takeover.line(self, given: Consent) -> Text {
+pub fn ChangedHelpScreen.line(self, given: Consent) -> Text {
   claim is_marked(result, @keys, @action, given)
 
   // The line says which screen it's about.

@@ -58,7 +58,7 @@ proof fn goes_no_further(pack: Pack, keys: [Text], pressed: Int) {
 }
 
 // Where the keys lead, or none for a wrong key. Keys after an action are ignored.
-pub fn Pack.walk(self, keys: [Text]) -> Jump? {
+pub fn Pack.follow_ignoring_leftovers(self, keys: [Text]) -> Jump? {
   claim every action: Text { (result == :action(action)) == @starts(keys, action) }
 
   var place: Jump = :screen(0)
@@ -75,7 +75,7 @@ pub fn Pack.walk(self, keys: [Text]) -> Jump? {
 }
 
 // Where the last of these keys leads, or none if a key is wrong or comes after an action.
-pub fn Pack.follow(self, keys: [Text]) -> Jump? {
+pub fn Pack.follow_exactly(self, keys: [Text]) -> Jump? {
   claim result == @place_after(keys)
 
   var place: Jump = :screen(0)
@@ -91,7 +91,7 @@ pub fn Pack.follow(self, keys: [Text]) -> Jump? {
 pub fn Pack.leads_to(self, keys: [Text], action: Str) -> Bool {
   claim result == (@place_after(keys) is :action(reached) and reached == action)
 
-  @follow(keys) is :action(reached) and reached == action
+  @follow_exactly(keys) is :action(reached) and reached == action
 }
 
 pub fn Pack.encode(self) -> List<u8> {

@@ -52,7 +52,7 @@ test "a pack and the old walker agree on where any keys lead" {
 
   built = sample()
   for at, ending in Walker.walk(built.encode(), sequences) {
-    expect ending == match built.walk(sequences[at]) {
+    expect ending == match built.follow_ignoring_leftovers(sequences[at]) {
       some(:action(name)) => :action(name)
       some(:screen(_)) => :screen
       none => :wrong_key

@@ -6,6 +6,20 @@ pub data Route { keys: List<Text>, action: Text }
 // screen, and the first `depth` of them lead to where it goes.
 pub data WayBack { screen: List<Text>, key: Text, depth: Size } where depth <= screen.size
 
+// The keys that a customer presses, from the first screen, to go back this way.
+pub fn WayBack.keys(self) -> List<Text> {
+  claim result == @screen + [@key]
+
+  @screen + [@key]
+}
+
+// The keys that lead straight to the screen that it goes back to.
+pub fn WayBack.destination(self) -> [Text] {
+  claim result == @screen[..@depth]
+
+  @screen[..@depth]
+}
+
 // What customers may know of a pack. Each list is in the order of its screens and their choices.
 pub data Survey {
   language: Text,
