@@ -1,6 +1,6 @@
 // Uses the old walker to find what a new pack does with the keys of the previous one.
 import printf
-import ./consent { Consent, Reassignment, accepts }
+import ./consent { Consent, accepts }
 import ./pack { Jump, Pack }
 import ./walker { Ending, Route, Survey, Walker, WayBack }
 
@@ -81,7 +81,7 @@ pub type Comparison {
 
 // Whether the keys to the way's screen still lead to a screen, and from there its key doesn't lead
 // to where the keys of its old destination do.
-spec fn is_diverted(way: WayBack, next: Pack) -> Bool {
+pub spec fn is_diverted(way: WayBack, next: Pack) -> Bool {
   next.place_after(way.screen) is :screen(_)
     and next.place_after(way.keys()) != next.place_after(way.destination())
 }
@@ -185,80 +185,6 @@ pub fn Comparison.lost_actions(self, retired: Set<Text>) -> List<Text> {
   gone =
     @changed_routes.filter(change => change.new_keys is none).map(change => change.route.action)
   Set.of(gone).difference(retired).keys()
-}
-
-// Whether the bank has accepted each action that the previous pack's keys now start, and didn't.
-pub spec fn Comparison.is_accepted(self, entries: [Reassignment]) -> Bool {
-  opaque
-
-  @are_routes_accepted(entries) and @are_ways_accepted(entries) and @is_help_accepted(entries)
-}
-
-spec fn Comparison.are_routes_accepted(self, entries: [Reassignment]) -> Bool {
-  every route in @previous.routes {
-    every action: Text {
-      if action != route.action and @next.starts(route.keys, action) {
-        accepts(entries, route.keys, action)
-      }
-    }
-  }
-}
-
-spec fn Comparison.are_ways_accepted(self, entries: [Reassignment]) -> Bool {
-  every way in @previous.ways_back {
-    if is_diverted(way, @next) and @next.place_after(way.keys()) is :action(action) {
-      accepts(entries, way.keys(), action)
-    }
-  }
-}
-
-spec fn Comparison.is_help_accepted(self, entries: [Reassignment]) -> Bool {
-  every keys in @previous.help_screens {
-    every action: Text {
-      if @next.starts(keys, action) { accepts(entries, keys, action) }
-    }
-  }
-}
-
-// Whether any line of the details is marked WRONG ACTION.
-pub fn Comparison.has_wrong_action(self, given: Consent) -> Bool {
-  claim result == not @is_accepted(given.entries)
-
-  prove every route in @previous.routes {
-    every action: Text {
-      if action != route.action and @next.starts(route.keys, action) {
-        any change in @changed_routes { change.route == route and change.ending == :action(action) }
-      }
-    }
-  } by {
-    route_has_change(self, route, action)
-  }
-
-  @changed_routes.any(change => change.is_wrong(given))
-    or @changed_ways_back.any(change => change.is_wrong(given))
-    or @changed_help_screens.any(change => not given.covers(change.keys, change.action))
-}
-
-proof fn route_has_change(found: Comparison, route: Route, action: Text) {
-  require found.previous.routes.has(route) and action != route.action
-  require found.next.starts(route.keys, action)
-  claim any change in found.changed_routes {
-    change.route == route and change.ending == :action(action)
-  }
-
-  prove if found.next.leads_to(route.keys, route.action) {
-    found.next.starts(route.keys, route.action)
-  }
-
-  prove found.next.follow_ignoring_leftovers(route.keys) == :action(action)
-}
-
-fn ChangedRoute.is_wrong(self, given: Consent) -> Bool {
-  @ending is :action(other) and other != @route.action and not given.covers(@route.keys, other)
-}
-
-fn ChangedWayBack.is_wrong(self, given: Consent) -> Bool {
-  @ending is :action(name) and not given.covers(@way.keys(), name)
 }
 
 pub fn Comparison.summary(self) -> Text {

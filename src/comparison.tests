@@ -1,11 +1,12 @@
 import runtime
 import sim
 import tasks
+import ./consent { Reassignment }
 import ./helpers { packed }
 
 fn surveyed(previous: Pack) -> Survey { Walker.survey(previous.encode()) }
 
-fn compared(previous: Str, next: Str) -> Comparison {
+pub fn compared(previous: Str, next: Str) -> Comparison {
   compare(surveyed(packed(previous)), packed(next))
 }
 
@@ -95,19 +96,6 @@ test "only a wrong action can be accepted, and its route still isn't kept" {
       + "  changed: 3*1 reached c, and now reaches it before the last key; c is at 3\n"
       + "  accepted: 9 went back to the first screen, and now reaches b\n"
       + "  accepted: 5 opened a screen, and now reaches a\n"
-}
-
-test "each kind of wrong action needs its own consent, and nothing else does" {
-  found = compared("1=a 2=b 3>1 5>2 8>0 9>0, 1=c, 0>0", "1=b 3=c 4=a 5=a 9=b")
-  entries = [("1", "b"), ("5", "a"), ("9", "b")].map(((key, action)) => Reassignment {
-    keys: [key],
-    action,
-  })
-
-  expect not found.has_wrong_action(Consent(entries))
-
-  left_out = each("1", "5", "9")
-  expect found.has_wrong_action(Consent(entries.filter(entry => entry.keys[0] != left_out)))
 }
 
 test "a lost shortcut is reported, though its action is still where it was" {

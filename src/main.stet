@@ -16,6 +16,7 @@ import ./rehearsal
 import ./rules { Approved }
 import ./translations
 import ./walker { Route, Survey, Walker }
+import ./wrong_actions { has_wrong_action }
 import ./previous_packs
 
 // Only `save` writes files, and it takes only packs that have been approved.
@@ -88,7 +89,7 @@ spec fn is_compared(built: Pack, survey: Survey, tree: Tree, report: Report) -> 
       and next == built
       and found.keeps_actions(tree.retired)
       and report.text.contains(found.details(tree.reassigned))
-      and (report.has_wrong_action or found.is_accepted(tree.reassigned.entries))
+      and (report.has_wrong_action or wrong_actions.are_accepted(found, tree.reassigned.entries))
   }
 }
 
@@ -116,7 +117,7 @@ fn review(built: Pack, previous: Survey?, tree: Tree) -> Report {
   var text = "{heading}, {found.summary()}\n"
   text.add(found.details(tree.reassigned))
   prove text.contains(found.details(tree.reassigned))
-  Report { text, has_wrong_action: found.has_wrong_action(tree.reassigned) }
+  Report { text, has_wrong_action: has_wrong_action(found, tree.reassigned) }
 }
 
 fn print_report(report: Str) {
