@@ -1,6 +1,4 @@
 // Uses the old walker to find what a new pack does with the keys of the previous one.
-import printf
-import ./consent { Consent, accepts }
 import ./pack { Jump, Pack }
 import ./walker { Ending, Route, Survey, Walker, WayBack }
 
@@ -18,11 +16,11 @@ pub data ChangedHelpScreen { keys: List<Text>, action: Text }
 pub type Comparison {
   pub readonly previous: ProofOnly<Survey>,
   pub readonly next: ProofOnly<Pack>,
-  previous_count: Size,
+  pub readonly previous_count: Size,
   pub readonly changed_routes: List<ChangedRoute>,
   pub readonly changed_ways_back: List<ChangedWayBack>,
   pub readonly changed_help_screens: List<ChangedHelpScreen>,
-  new_routes: List<Route>,  // The routes to actions that the previous pack didn't have.
+  pub readonly new_routes: List<Route>,  // To the actions that the previous pack didn't have.
 }
   claim @previous_count == @previous.routes.size
 
@@ -186,99 +184,3 @@ pub fn Comparison.lost_actions(self, retired: Set<Text>) -> List<Text> {
     @changed_routes.filter(change => change.new_keys is none).map(change => change.route.action)
   Set.of(gone).difference(retired).keys()
 }
-
-pub fn Comparison.summary(self) -> Text {
-  "{@previous_count - @changed_routes.size} of {@previous_count} routes kept"
-}
-
-// An indented line for each changed route, way back and help screen, and then each new action.
-pub fn Comparison.details(self, given: Consent) -> Text {
-  claim every change in @changed_routes { result.contains(change.line(given)) }
-  claim every change in @changed_ways_back { result.contains(change.line(given)) }
-  claim every change in @changed_help_screens { result.contains(change.line(given)) }
-
-  var lines = ""
-  for change in @changed_routes { lines.add(change.line(given)) }
-  for at, change in @changed_ways_back {
-    invariant every done in @changed_ways_back[..at] { lines.contains(done.line(given)) }
-
-    lines.add(change.line(given))
-  }
-
-  for change in @changed_help_screens { lines.add(change.line(given)) }
-  for route in @new_routes {
-    lines.add("  new: {dialed(route.keys)} reaches {printable(route.action)}\n")
-  }
-
-  lines
-}
-
-// How a line is marked if its keys now start an action that they didn't before.
-fn mark(keys: [Text], action: Text, given: Consent) -> Str {
-  if given.covers(keys, action) { "accepted" } else { "WRONG ACTION" }
-}
-
-// Whether the line is marked as a wrong action, or as an accepted one, just when it should be.
-// `started` is the action that its keys now start, if that isn't what they did before.
-spec fn is_marked(line: Str, keys: [Text], started: Text?, given: Consent) -> Bool {
-  is_accepted = started is some(action) and accepts(given.entries, keys, action)
-  line.starts_with("  accepted: ") == is_accepted
-    and line.starts_with("  WRONG ACTION: ") == (started is not none and not is_accepted)
-}
-
-pub fn ChangedRoute.line(self, given: Consent) -> Text {
-  claim match @ending {
-    :action(other) if other != @route.action => is_marked(result, @route.keys, other, given)
-    else => is_marked(result, @route.keys, none, given)
-  }
-
-  // The line says which route it's about.
-  claim result.contains(": {dialed(@route.keys)} reached {printable(@route.action)}, ")
-
-  (kind, now) = match @ending {
-    :action(other) if other != @route.action => {
-      (mark(@route.keys, other, given), "reaches {printable(other)}")
-    }
-    :action(_) => ("changed", "reaches it before the last key")
-    :screen => ("changed", "stops at a menu")
-    :wrong_key => ("changed", "has a wrong key")
-  }
-
-  action = printable(@route.action)
-  instead = if @new_keys is some(keys) { "is at {dialed(keys)}" } else { "is gone" }
-  "  {kind}: {dialed(@route.keys)} reached {action}, and now {now}; {action} {instead}\n"
-}
-
-pub fn ChangedWayBack.line(self, given: Consent) -> Text {
-  claim match @ending {
-    :action(name) => is_marked(result, @way.keys(), name, given)
-    else => is_marked(result, @way.keys(), none, given)
-  }
-
-  // The line says which way back it's about.
-  claim result.contains(": {dialed(@way.keys())} went back to ")
-
-  (kind, now) = match @ending {
-    :action(name) => (mark(@way.keys(), name, given), "reaches {printable(name)}")
-    :screen => ("changed", "stops at another menu")
-    :wrong_key => ("changed", "has a wrong key")
-  }
-
-  destination = if @way.depth == 0 { "the first screen" } else { dialed(@way.destination()) }
-  "  {kind}: {dialed(@way.keys())} went back to {destination}, and now {now}\n"
-}
-
-pub fn ChangedHelpScreen.line(self, given: Consent) -> Text {
-  claim is_marked(result, @keys, @action, given)
-
-  // The line says which screen it's about.
-  claim result.contains(": {dialed(@keys)} opened a screen, ")
-
-  kind = mark(@keys, @action, given)
-  "  {kind}: {dialed(@keys)} opened a screen, and now reaches {printable(@action)}\n"
-}
-
-fn dialed(keys: [Text]) -> Text { printable(keys.join("*")) }
-
-// An action's name may have any characters, and so may a key from the older writer.
-fn printable(text: Str) -> Text { printf.replace_control_chars(text) }

@@ -5,7 +5,6 @@ import cli
 import error
 import file_trees
 import io
-import printf
 import system
 import ./comparison
 import ./failure { Failure, read_input }
@@ -13,6 +12,7 @@ import ./layout
 import ./menus { Name, Tree }
 import ./pack { Pack }
 import ./rehearsal
+import ./report { compared_part, details, dropped_part, new_language_part }
 import ./rules { Approved }
 import ./translations
 import ./walker { Route, Survey, Walker }
@@ -88,7 +88,7 @@ spec fn is_compared(built: Pack, survey: Survey, tree: Tree, report: Report) -> 
     before == survey
       and next == built
       and found.keeps_actions(tree.retired)
-      and report.text.contains(found.details(tree.reassigned))
+      and report.text.contains(details(found, tree.reassigned))
       and (report.has_wrong_action or wrong_actions.are_accepted(found, tree.reassigned.entries))
   }
 }
@@ -105,8 +105,7 @@ spec fn are_reviewed(packs: [Approved], previous: Map<Text, List<u8>>, report: R
 fn review(built: Pack, previous: Survey?, tree: Tree) -> Report {
   claim if succeeds and previous is some(survey) { is_compared(built, survey, tree, result) }
 
-  heading = "{built.language}: {built.screens.size.with_noun("screen", "screens")}"
-  survey = previous else return Report { text: "{heading}, no previous pack\n" }
+  survey = previous else return Report { text: new_language_part(built) }
   found = comparison.compare(survey, built) catch e {
     panic("the walker can't read a new pack: {e.reason}")
   }
@@ -114,9 +113,7 @@ fn review(built: Pack, previous: Survey?, tree: Tree) -> Report {
   lost = found.lost_actions(tree.retired)
   if not lost.is_empty() { fail lost_refusal(built.language, lost) }
 
-  var text = "{heading}, {found.summary()}\n"
-  text.add(found.details(tree.reassigned))
-  prove text.contains(found.details(tree.reassigned))
+  text = compared_part(built, found, tree.reassigned)
   Report { text, has_wrong_action: has_wrong_action(found, tree.reassigned) }
 }
 
@@ -200,7 +197,7 @@ fn prepare(tree: Tree, folder: Path, previous: Map<Text, List<u8>>) -> (List<App
   claim if succeeds {
     every language, _ in previous {
       tree.languages.any(listed => listed[..] == language)
-        or result.1.text.contains(dropped_line(language))
+        or result.1.text.contains(dropped_part(language))
     }
   }
 
@@ -216,15 +213,11 @@ fn prepare(tree: Tree, folder: Path, previous: Map<Text, List<u8>>) -> (List<App
   for language, old_bytes in previous {
     if not tree.languages.any(listed => listed[..] == language) {
       check_retired(language, old_bytes, tree)
-      report.text.add(dropped_line(language))
+      report.text.add(dropped_part(language))
     }
   }
 
   (packs, report)
-}
-
-fn dropped_line(language: Str) -> Text {
-  "{printf.replace_control_chars(language)}: dropped, with all of its routes\n"
 }
 
 fn run(options: Options) {
