@@ -13,6 +13,7 @@ import ./menus { Name, Tree }
 import ./pack { Pack }
 import ./rehearsal
 import ./report { compared_part, details, dropped_part, new_language_part }
+import ./retirement { keeps_languages }
 import ./rules { Approved }
 import ./translations
 import ./walker { Route, Survey, Walker }
@@ -68,10 +69,6 @@ fn build(tree: Tree, language: Name, folder: Path, previous: [u8]?) -> (Approved
   (rehearsal.rehearse(candidate, tree, words), survey)
 }
 
-fn lost_refusal(language: Str, lost: [Text]) -> Failure {
-  :refused("{language}: these actions are gone, and aren't listed as retired: {lost.join(", ")}")
-}
-
 // Whether the pack was compared with this previous one, which is in the same language, lost no
 // action that isn't retired, and has all of its changes in the report, which says so if one of them
 // is a wrong action that the bank hasn't accepted.
@@ -110,9 +107,7 @@ fn review(built: Pack, previous: Survey?, tree: Tree) -> Report {
     panic("the walker can't read a new pack: {e.reason}")
   }
 
-  lost = found.lost_actions(tree.retired)
-  if not lost.is_empty() { fail lost_refusal(built.language, lost) }
-
+  retirement.check_actions(built.language, found, tree)
   text = compared_part(built, found, tree.reassigned)
   Report { text, has_wrong_action: has_wrong_action(found, tree.reassigned) }
 }
@@ -154,39 +149,6 @@ spec fn is_full_set(packs: [Approved], tree: Tree) -> Bool {
   }
 }
 
-// Whether each previous language is still listed, or else is retired by name, and has no action
-// that goes without being retired.
-spec fn keeps_languages(tree: Tree, previous: Map<Text, List<u8>>) -> Bool {
-  every language, old_bytes in previous {
-    tree.languages.any(listed => listed[..] == language) or may_go(language, old_bytes, tree)
-  }
-}
-
-spec fn may_go(language: Text, previous: [u8], tree: Tree) -> Bool {
-  tree.retired_languages.has(language)
-    and any Walker.survey(old_bytes) returned survey {
-      old_bytes == previous and survey.language == language and every route in survey.routes {
-        tree.home.offers(route.action) or tree.retired.has(route.action)
-      }
-    }
-}
-
-// Refuses to drop a language, or any action that only its previous pack has, unless it's retired.
-fn check_retired(language: Text, previous: [u8], tree: Tree) {
-  claim if succeeds { may_go(language, previous, tree) }
-
-  survey = previous_packs.survey_pack(language, previous)
-  if not tree.retired_languages.has(language) {
-    fail Failure.refused(
-      "{language}: this language has a previous pack, but isn't in languages or retired_languages"
-    )
-  }
-
-  actions = Set.of(survey.routes.map(route => route.action))
-  lost = actions.difference(Set.of(tree.home.actions())).difference(tree.retired).keys()
-  if not lost.is_empty() { fail lost_refusal(language, lost) }
-}
-
 // Builds each language's pack, and returns them with the report.
 fn prepare(tree: Tree, folder: Path, previous: Map<Text, List<u8>>) -> (List<Approved>, Report) {
   claim if succeeds { is_full_set(result.0, tree) }
@@ -212,7 +174,7 @@ fn prepare(tree: Tree, folder: Path, previous: Map<Text, List<u8>>) -> (List<App
 
   for language, old_bytes in previous {
     if not tree.languages.any(listed => listed[..] == language) {
-      check_retired(language, old_bytes, tree)
+      retirement.check_language(language, old_bytes, tree)
       report.text.add(dropped_part(language))
     }
   }
