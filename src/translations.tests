@@ -247,6 +247,21 @@ test "a used entry that's damaged or isn't text is named" {
   expect refusal(place, `"Menu \ud83c"`) == "{subject} has half of a surrogate pair"
 }
 
+// Why a file that has only these fields is refused, if there's a main menu key.
+fn fields_refusal(fields: Str) -> Text {
+  tree = keyed_tree()
+  _ = parse("\{ {fields}, \"titles\": \{}, \"labels\": \{} }", tree) catch e { return e.reason }
+  "accepted"
+}
+
+test "of several mistakes in the added lines, the same one is always named" {
+  expect fields_refusal(`"more": 1, "back": 1`) == "the label more isn't text"
+  expect fields_refusal(`"more": " ", "back": 1`) == "the label back isn't text"
+  expect fields_refusal(`"more": " ", "back": " "`) == "the label of More is blank"
+  expect fields_refusal(`"more": "More", "back": " "`) == "the label of Back is blank"
+  expect fields_refusal(`"more": "More", "back": "Back"`) == "the label main_menu is missing"
+}
+
 fn expect_repeat_named(name: Str) {
   field = each("titles", "labels")
   opening = "\"{field}\": \{"
