@@ -63,17 +63,25 @@ pub fn parse(source: [u8], tree: Tree) -> Translation {
 
   given = read_json(source) catch e { fail BadTranslation { reason: json_entries.explain(e) } }
 
-  more = text_of(given.fields.get("more"), "the label more")
-  back = text_of(given.fields.get("back"), "the label back")
+  // Every file needs these two, so it's refused for lacking one before any words are judged.
+  (more, back) = (given.added_label(:more), given.added_label(:back))
   var translation = Translation {
-    more: read_label(more, "the label of More", tree),
-    back: read_label(back, "the label of Back", tree),
-    main_menu: read_main_menu(given.fields.get("main_menu"), tree),
+    more: more.to_label(tree),
+    back: back.to_label(tree),
+    main_menu: tree.main_menu_key.map(_ => given.added_label(:main_menu).to_label(tree)),
   }
 
   translation.add_menu(tree.home, given, tree)
   translation.check_apart(tree.home)
   translation
+}
+
+fn Translation.add_menu(edit self, menu: Menu, given: TranslationJson, tree: Tree) {
+  @titles[menu.name] = given.title(menu.name).to_template(tree)
+  for item in menu.items {
+    @labels[item.name()] = given.label(item.name()).to_label(tree)
+    if item.target is :menu(inner) { @add_menu(inner, given, tree) }
+  }
 }
 
 // Refuses two choices of one menu that look alike, here or below.
@@ -102,63 +110,72 @@ fn Translation.check_apart(self, menu: Menu) {
   }
 }
 
-fn Translation.add_menu(edit self, menu: Menu, given: TranslationJson, tree: Tree) {
-  title = "the title of {menu.name}"
-  @titles[menu.name] = read_text(text_of(given.titles.get(menu.name), title), title, tree)
-  for item in menu.items {
-    name = item.name()
-    label = "the label of {name}"
-    @labels[name] = read_label(text_of(given.labels.get(name), label), label, tree)
-    if item.target is :menu(inner) { @add_menu(inner, given, tree) }
-  }
-}
+// A text that the tree uses, whose words haven't been judged yet, and what a refusal calls it.
+data UsedText { text: Text, subject: Text }
 
-fn read_main_menu(given: RawJson?, tree: Tree) -> Template? {
-  if tree.main_menu_key is none { return none }
-
-  subject = "the label main_menu"
-  read_label(text_of(given, subject), subject, tree)
-}
-
-fn text_of(given: RawJson?, subject: Str) -> Text {
+fn UsedText.new(given: RawJson?, take subject: Text) -> UsedText {
   raw = given else fail BadTranslation { reason: "{subject} is missing" }
   text = raw.decode<Text>() catch _ { fail BadTranslation { reason: "{subject} isn't text" } }
   if json.has_lone_surrogate(raw.text()) {
     fail BadTranslation { reason: "{subject} has half of a surrogate pair" }
   }
 
-  text
+  UsedText { text, subject }
 }
 
-fn read_label(text: Str, subject: Str, tree: Tree) -> Template {
-  label = read_text(text, subject, tree)
+fn TranslationJson.title(self, name: Str) -> UsedText {
+  UsedText(@titles.get(name), "the title of {name}")
+}
+
+fn TranslationJson.label(self, name: Str) -> UsedText {
+  UsedText(@labels.get(name), "the label of {name}")
+}
+
+// The lines that the layout adds to a menu. Each is named for its field in the file.
+table AddedLine | subject: Str {
+  more          | "the label of More"
+  back          | "the label of Back"
+  main_menu     | "the label main_menu"
+}
+
+// A mistake in the JSON is mended in a field, so its refusal spells that field's name. A mistake in
+// the words is refused by the line's own subject.
+fn TranslationJson.added_label(self, line: AddedLine) -> UsedText {
+  UsedText { ..UsedText(@fields.get(line.name), "the label {line.name}"), subject: line.subject }
+}
+
+// Applies the rules for every text, which are all that a title has.
+fn UsedText.to_template(self, tree: Tree) -> Template {
+  if not @text.chars.any(is_visible) { fail @refusal("is blank") }
+  if @text.chars.any(c => unicode.category(c) is :control and c is not '\n' | '\u{85}') {
+    fail @refusal("has a control character")
+  }
+
+  template.parse(@text, tree.values) catch e {
+    fail @refusal(match e {
+      :unmatched_brace => "has an unmatched brace"
+      :unknown_value(name) => "inserts \{{name}}, which the menu file doesn't declare"
+    })
+  }
+}
+
+fn UsedText.to_label(self, tree: Tree) -> Template {
+  label = @to_template(tree)
   if label.any(piece => piece is :words(words) and words.chars.any(is_line_break)) {
-    fail BadTranslation { reason: "{subject} has a line break" }
+    fail @refusal("has a line break")
   }
 
   label
+}
+
+fn UsedText.refusal(self, problem: Str) -> BadTranslation {
+  BadTranslation { reason: "{@subject} {problem}" }
 }
 
 fn is_line_break(c: Char) -> Bool { c is '\n'..='\r' | '\u{85}' | '\u{2028}' | '\u{2029}' }
 
 fn is_visible(c: Char) -> Bool {
   not c.is_space() and not unicode.is_default_ignorable(c) and unicode.category(c) is not :control
-}
-
-fn read_text(text: Str, subject: Str, tree: Tree) -> Template {
-  if not text.chars.any(is_visible) { fail BadTranslation { reason: "{subject} is blank" } }
-  if text.chars.any(c => unicode.category(c) is :control and c is not '\n' | '\u{85}') {
-    fail BadTranslation { reason: "{subject} has a control character" }
-  }
-
-  template.parse(text, tree.values) catch e {
-    fail BadTranslation {
-      reason: match e {
-        :unmatched_brace => "{subject} has an unmatched brace"
-        :unknown_value(name) => "{subject} inserts \{{name}}, which the menu file doesn't declare"
-      },
-    }
-  }
 }
 
 pub fn Translation.title(self, name: Str) -> read Template {
