@@ -6,12 +6,11 @@ pub fn parse(source: [u8]) -> Doc {
   json.parse_with(source, json.Options { allow_duplicates: true, keep_deeper_raw: true })
 }
 
-// Fails if a name is repeated. The error's path is `prefix` and then the whole name, which
-// std/json would cut short.
-pub fn of(object: Node, prefix: Str) -> Map<Text, RawJson> {
-  var found = Map<Text, RawJson>()
+// The error's path is `prefix` and then the whole name, which std/json would cut short.
+pub fn refuse_repeated_names(object: Node, prefix: Str) {
+  var seen = Set<Str>()
   for entry in object.entries() {
-    if found.has(entry.name) {
+    if seen.has(entry.name) {
       fail json.Error {
         path: "{prefix}{entry.name}",
         reason: "appears twice",
@@ -19,9 +18,16 @@ pub fn of(object: Node, prefix: Str) -> Map<Text, RawJson> {
       }
     }
 
-    found[entry.name] = entry.value.raw()
+    seen.add(entry.name)
   }
+}
 
+// Each value as it's written. No name may be repeated.
+pub fn by_unique_name(object: Node, prefix: Str) -> Map<Text, RawJson> {
+  refuse_repeated_names(object, prefix)
+
+  var found = Map<Text, RawJson>()
+  for entry in object.entries() { found[entry.name] = entry.value.raw() }
   found
 }
 

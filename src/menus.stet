@@ -120,15 +120,17 @@ pub fn parse(source: [u8]) -> Tree {
 
 fn read_json(source: [u8]) -> TreeJson {
   json.decode_strict<TreeJson>(source) catch e {
-    // If it's an entry that's repeated, this fails first, with its whole name.
-    if e.cause is :duplicate_name {
-      file = json_entries.parse(source)
-      for field in ["values", "pins", "reassigned"] {
-        if file.root().get(field) is some(object) { _ = json_entries.of(object, "{field}.") }
-      }
-    }
-
+    if e.cause is :duplicate_name { refuse_repeated_entries(source) }
     fail e
+  }
+}
+
+// std/json finds a repeated entry too, but cuts a long name short. This gives all of it.
+fn refuse_repeated_entries(source: [u8]) {
+  file = json_entries.parse(source)
+  for field in ["values", "pins", "reassigned"] {
+    object = file.root().get(field) else continue
+    json_entries.refuse_repeated_names(object, "{field}.")
   }
 }
 

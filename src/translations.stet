@@ -52,9 +52,9 @@ fn read_json(source: [u8]) -> TranslationJson {
   file = json_entries.parse(source)
   file.deny_unknown_names(["more", "back", "main_menu", "titles", "labels"])
   TranslationJson {
-    fields: json_entries.of(file.root(), ""),
-    titles: json_entries.of(file.at("titles"), "titles."),
-    labels: json_entries.of(file.at("labels"), "labels."),
+    fields: json_entries.by_unique_name(file.root(), ""),
+    titles: json_entries.by_unique_name(file.at("titles"), "titles."),
+    labels: json_entries.by_unique_name(file.at("labels"), "labels."),
   }
 }
 
