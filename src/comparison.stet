@@ -1,6 +1,6 @@
 // Uses the old walker to find what a new pack does with the keys of the previous one.
 import ./pack { Jump, Pack }
-import ./walker { Ending, Route, Survey, Walker, WayBack }
+import ./walker { Ending, Route, Survey, Walker, WayBack, keys_of }
 
 // A route of the previous pack, where its keys lead now, and the keys that now reach its action.
 pub data ChangedRoute { route: Route, ending: Ending, new_keys: List<Text>? }
@@ -57,7 +57,7 @@ pub type Comparison {
 
   // What's said of each is true.
   claim every change in @changed_ways_back {
-    match @next.place_after(change.way.keys()) {
+    match @next.place_after(keys_of(change.way)) {
       some(:action(name)) => change.ending == :action(name)
       some(:screen(_)) => change.ending is :screen
       none => change.ending is :wrong_key
@@ -81,7 +81,7 @@ pub type Comparison {
 // to where the keys of its old destination do.
 pub spec fn is_diverted(way: WayBack, next: Pack) -> Bool {
   next.place_after(way.screen) is :screen(_)
-    and next.place_after(way.keys()) != next.place_after(way.destination())
+    and next.place_after(keys_of(way)) != next.place_after(way.screen[..way.depth])
 }
 
 // All that the walker says of the new pack's bytes is checked against the pack itself. If they
@@ -112,6 +112,15 @@ pub fn compare(before: Survey, next: Pack) -> Comparison {
     change => change.ending == ending_of(next.follow_ignoring_leftovers(change.route.keys))
   ) {
     panic("the walker and the pack disagree on where keys lead")
+  }
+
+  prove every route in before.routes {
+    next.leads_to(route.keys, route.action) or changed.has(route)
+  }
+
+  prove every at, route in changed { changed_routes[at].route == route }
+  prove every route in changed {
+    any change in changed_routes { change.route == route }
   }
 
   known = Set.of(before.routes.map(route => route.action))

@@ -3,6 +3,7 @@ import printf
 import ./comparison { ChangedHelpScreen, ChangedRoute, ChangedWayBack, Comparison }
 import ./consent { Consent, accepts }
 import ./pack { Pack }
+import ./walker { keys_of }
 
 // A language has one of these three parts in the report.
 pub fn new_language_part(built: Pack) -> Text { "{heading(built)}, no previous pack\n" }
@@ -79,12 +80,12 @@ fn route_line(change: ChangedRoute, given: Consent) -> Text {
 
 fn way_back_line(change: ChangedWayBack, given: Consent) -> Text {
   claim match change.ending {
-    :action(name) => is_marked(result, change.way.keys(), name, given)
-    else => is_marked(result, change.way.keys(), none, given)
+    :action(name) => is_marked(result, keys_of(change.way), name, given)
+    else => is_marked(result, keys_of(change.way), none, given)
   }
 
   // The line says which way back it's about.
-  claim result.contains(": {dialed(change.way.keys())} went back to ")
+  claim result.contains(": {dialed(keys_of(change.way))} went back to ")
 
   (kind, now) = match change.ending {
     :action(name) => (mark(change.way.keys(), name, given), "reaches {printable(name)}")

@@ -7,18 +7,13 @@ pub data Route { keys: List<Text>, action: Text }
 pub data WayBack { screen: List<Text>, key: Text, depth: Size } where depth <= screen.size
 
 // The keys that a customer presses, from the first screen, to go back this way.
-pub fn WayBack.keys(self) -> List<Text> {
-  claim result == @screen + [@key]
+pub fn WayBack.keys(self) -> List<Text> { @screen + [@key] }
 
-  @screen + [@key]
-}
+// The same, for claims. It's kept apart, so that a slip in the code can't change them too.
+pub spec fn keys_of(way: WayBack) -> [Text] { way.screen + [way.key] }
 
 // The keys that lead straight to the screen that it goes back to.
-pub fn WayBack.destination(self) -> [Text] {
-  claim result == @screen[..@depth]
-
-  @screen[..@depth]
-}
+pub fn WayBack.destination(self) -> [Text] { @screen[..@depth] }
 
 // What customers may know of a pack. Each list is in the order of its screens and their choices.
 pub data Survey {

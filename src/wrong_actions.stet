@@ -2,7 +2,7 @@
 // the bank has accepted that.
 import ./comparison { ChangedRoute, ChangedWayBack, Comparison, is_diverted }
 import ./consent { Consent, Reassignment, accepts }
-import ./walker { Route }
+import ./walker { Route, keys_of }
 
 // Whether any line of the report is marked WRONG ACTION.
 pub fn has_wrong_action(found: Comparison, given: Consent) -> Bool {
@@ -56,8 +56,8 @@ spec fn are_routes_accepted(found: Comparison, entries: [Reassignment]) -> Bool 
 
 spec fn are_ways_back_accepted(found: Comparison, entries: [Reassignment]) -> Bool {
   every way in found.previous.ways_back {
-    if is_diverted(way, found.next) and found.next.place_after(way.keys()) is :action(action) {
-      accepts(entries, way.keys(), action)
+    if is_diverted(way, found.next) and found.next.place_after(keys_of(way)) is :action(action) {
+      accepts(entries, keys_of(way), action)
     }
   }
 }
