@@ -38,14 +38,7 @@ pub fn details(found: Comparison, given: Consent) -> Text {
 
   var lines = ""
   for change in found.changed_routes { lines.add(route_line(change, given)) }
-  for at, change in found.changed_ways_back {
-    invariant every done in found.changed_ways_back[..at] {
-      lines.contains(way_back_line(done, given))
-    }
-
-    lines.add(way_back_line(change, given))
-  }
-
+  for change in found.changed_ways_back { lines.add(way_back_line(change, given)) }
   for change in found.changed_help_screens { lines.add(help_screen_line(change, given)) }
   for route in found.new_routes {
     lines.add("  new: {dialed(route.keys)} reaches {printable(route.action)}\n")
