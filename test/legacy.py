@@ -5,11 +5,10 @@ import json
 import sys
 import unittest
 import zlib
-from pathlib import Path
 
-PROJECT = Path(__file__).resolve().parent.parent
 sys.dont_write_bytecode = True
-sys.path.insert(0, str(PROJECT / "legacy"))
+
+from harness import PROJECT
 
 import pack_writer
 from menu_walker import BadValue, Walker

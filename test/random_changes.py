@@ -5,16 +5,13 @@ The walker's own lists of routes and ways back are on trial here, so the model n
 """
 
 import collections
-import json
 import os
-import random
 import re
-import subprocess
 import sys
-from pathlib import Path
 
 sys.dont_write_bytecode = True
-sys.path.insert(0, str(Path(__file__).resolve().parent.parent / "legacy"))
+
+from harness import expect_each_seen, run_program, try_seeds, write_words
 
 import pack_format
 import pack_writer
@@ -286,12 +283,6 @@ def with_consent(report, entries):
     return WRONG_ACTION.sub(marked, report)
 
 
-def run_program(folder, menu, out):
-    (folder / "menu.json").write_text(json.dumps(menu))
-    command = [os.environ["PROGRAM"], "menu.json", ".", "--previous", "old", "--out", out]
-    return subprocess.run(command, cwd=folder, capture_output=True, text=True)
-
-
 def check_outcome(run, report, out):
     """The whole report is printed, and there are packs only if it has no wrong action."""
     assert run.stdout == report, f"got:\n{run.stdout}expected:\n{report}"
@@ -302,7 +293,7 @@ def check_outcome(run, report, out):
         assert sorted(os.listdir(out)) == [f"{language}.pack" for language in LABELS]
 
 
-def try_case(rng, folder, is_keyed):
+def try_case(rng, folder, is_keyed=False):
     """Returns all that the program printed."""
     old_tree = random_choices(rng, 0)
     tree = edited(rng, old_tree, rng.choice([0, 0.1, 0.3]))
@@ -311,12 +302,12 @@ def try_case(rng, folder, is_keyed):
     if is_keyed:  # The older packs may have used this key for anything.
         key = rng.choice([*KEYS, "00"])
         menu.update(main_menu_key=key, choices=rekeyed(tree, key), screen_bytes=70)
-    (folder / "old").mkdir(parents=True)
+    (folder / "old").mkdir()
     for language, label in LABELS.items():
         texts = {name: name[0] + label[1:] for name in ["home", "m", *ACTIONS]}
         words = {"more": "More", "back": "Back", "main_menu": "Top"}
         words.update(titles=texts, labels=texts)
-        (folder / f"{language}.json").write_text(json.dumps(words))
+        write_words(folder, language, words)
 
     previous = {name: split_by_hand(rng, old_tree) for name in rng.sample([*LABELS, "cc"], 2)}
     if "cc" in previous and rng.random() < 0.4:  # It may have actions that no other pack has.
@@ -327,7 +318,7 @@ def try_case(rng, folder, is_keyed):
         add_ways_back(rng, screens)
         (folder / f"old/{language}.pack").write_bytes(old_pack(language, screens))
 
-    run = run_program(folder, menu, "new")
+    run = run_program(folder, menu, "new", previous="old")
     for language, screens in previous.items():
         assert (folder / f"old/{language}.pack").read_bytes() == old_pack(language, screens)
 
@@ -339,7 +330,7 @@ def try_case(rng, folder, is_keyed):
     # If the packs were refused, they can be seen by accepting all that the report warned of.
     out, everything = folder / "new", dict(WRONG_ACTION.findall(run.stdout))
     if everything:
-        accepted = run_program(folder, {**menu, "reassigned": everything}, "all")
+        accepted = run_program(folder, {**menu, "reassigned": everything}, "all", previous="old")
         out = folder / "all"
 
     expected = ""
@@ -357,7 +348,7 @@ def try_case(rng, folder, is_keyed):
 
     check_outcome(accepted, expected.replace("WRONG ACTION", "accepted"), out)
     entries = random_consent(rng, expected)
-    partly = run_program(folder, {**menu, "reassigned": entries}, "some")
+    partly = run_program(folder, {**menu, "reassigned": entries}, "some", previous="old")
     check_outcome(partly, with_consent(expected, entries), folder / "some")
     seen[f"exit {partly.returncode} with some consent"] += 1
     return run.stdout
@@ -367,15 +358,16 @@ PHRASES = ["WRONG ACTION", "wrong key", "last key", "at a menu", "is gone", "new
 PHRASES += ["another menu", "back to 1", "screen, and now reaches", "screen, and now has a wrong"]
 PHRASES += ["cc: dropped", "cc: this language", "cc: these actions", "opened a screen"]
 PHRASES += ["exit 0 with some consent", "exit 1 with some consent"]
-seen = collections.Counter()
-for seed in [*range(350), 432]:  # With 432, old keys still work by way of Back.
-    try:
-        printed = try_case(random.Random(seed), Path(f"case{seed}"), is_keyed=250 <= seed < 350)
-    except AssertionError as failure:
-        failure.add_note(f"with seed {seed}")
-        raise
-    seen.update(phrase for phrase in PHRASES if phrase in printed)
 
-print(dict(seen))
-assert all(seen[phrase] >= 5 for phrase in PHRASES), "the cases should try each kind of change"
+PLAIN_SEEDS = range(250)
+MAIN_MENU_KEY_SEEDS = range(250, 350)
+KEPT_BY_BACK_SEEDS = [432]  # A rare case, in which old keys still work by way of Back.
+
+seen = collections.Counter()
+outputs = try_seeds(try_case, PLAIN_SEEDS)
+outputs += try_seeds(try_case, MAIN_MENU_KEY_SEEDS, is_keyed=True)
+outputs += try_seeds(try_case, KEPT_BY_BACK_SEEDS)
+
+seen.update(phrase for printed in outputs for phrase in PHRASES if phrase in printed)
+expect_each_seen(seen, PHRASES)
 assert seen["kept by way of Back"], "a case should have old keys that still work by way of Back"

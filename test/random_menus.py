@@ -3,15 +3,11 @@
 
 import collections
 import itertools
-import json
-import os
-import random
-import subprocess
 import sys
-from pathlib import Path
 
 sys.dont_write_bytecode = True
-sys.path.insert(0, str(Path(__file__).resolve().parent.parent / "legacy"))
+
+from harness import expect_each_seen, run_program, try_seeds, write_words
 
 import pack_format
 from menu_walker import Walker
@@ -153,17 +149,14 @@ def copy_label(rng, words):
     words["labels"][target] = words["labels"][source]
 
 
-def is_accepted(seed, is_keyed, has_copy):
-    rng = random.Random(seed)
+def try_case(rng, folder, is_keyed=False, has_copy=False):
+    """Returns whether the packs were written."""
     menu, translations = random_case(rng, is_keyed)
     if has_copy:
         copy_label(rng, translations[rng.choice(LANGUAGES)])
-    Path("menu.json").write_text(json.dumps(menu))
     for language, words in translations.items():
-        Path(f"{language}.json").write_text(json.dumps(words))
-    out = Path(f"out{seed}")
-    command = [os.environ["PROGRAM"], "menu.json", ".", "--out", out]
-    run = subprocess.run(command, capture_output=True, text=True)
+        write_words(folder, language, words)
+    run, out = run_program(folder, menu, "new"), folder / "new"
 
     limit, tree = menu["screen_bytes"], menu["choices"]
     pins = [dialed.split("*") for dialed in menu["pins"]]
@@ -198,20 +191,19 @@ def is_accepted(seed, is_keyed, has_copy):
     return True
 
 
+def expect_both_outcomes(accepted):
+    print(sum(accepted), "of", len(accepted), "accepted")
+    assert 50 <= sum(accepted) <= 150, "the cases should try both outcomes"
+
+
 REFUSALS = ["presses the main_menu_key", "which is the main_menu_key", "on the first screen"]
+
+PLAIN_SEEDS = range(200)
+MAIN_MENU_KEY_SEEDS = range(200, 400)
+COPIED_LABEL_SEEDS = range(400, 600)
+
 seen = collections.Counter()
-for is_keyed, has_copy, first_seed in [(False, False, 0), (True, False, 200), (False, True, 400)]:
-    accepted = 0
-    for seed in range(first_seed, first_seed + 200):
-        try:
-            accepted += is_accepted(seed, is_keyed, has_copy)
-        except AssertionError as failure:
-            failure.add_note(f"with seed {seed}")
-            raise
-
-    print(accepted, "of 200 accepted")
-    assert 50 <= accepted <= 150, "the cases should try both outcomes"
-
-print(dict(seen))
-KINDS = [*REFUSALS, "shared key", "same label", "shared label"]
-assert all(seen[kind] >= 5 for kind in KINDS), "the cases should try each clash"
+expect_both_outcomes(try_seeds(try_case, PLAIN_SEEDS))
+expect_both_outcomes(try_seeds(try_case, MAIN_MENU_KEY_SEEDS, is_keyed=True))
+expect_both_outcomes(try_seeds(try_case, COPIED_LABEL_SEEDS, has_copy=True))
+expect_each_seen(seen, [*REFUSALS, "shared key", "same label", "shared label"])

@@ -7,15 +7,12 @@ The search builds every layout of the whole tree, and presses each previous rout
 import collections
 import itertools
 import json
-import os
-import random
 import re
-import subprocess
 import sys
-from pathlib import Path
 
 sys.dont_write_bytecode = True
-sys.path.insert(0, str(Path(__file__).resolve().parent.parent / "legacy"))
+
+from harness import expect_each_seen, run_program, try_seeds, write_words
 
 import pack_writer
 from menu_walker import Walker
@@ -148,13 +145,7 @@ def routes(data):
     return {(tuple(keys), action) for keys, action in Walker(data).routes()}
 
 
-def run_program(folder, menu):
-    (folder / "menu.json").write_text(json.dumps(menu))
-    command = [os.environ["PROGRAM"], "menu.json", ".", "--previous", "old", "--out", "new"]
-    return subprocess.run(command, cwd=folder, capture_output=True, text=True)
-
-
-def try_case(rng, folder, is_keyed):
+def try_case(rng, folder, is_keyed=False):
     tree = random_tree(rng)
     menu = {
         "screen_bytes": rng.randint(32, 60),
@@ -169,13 +160,13 @@ def try_case(rng, folder, is_keyed):
         menu["main_menu_key"] = random_main_menu_key(rng, tree)
         menu["screen_bytes"] += 6
 
-    (folder / "old").mkdir(parents=True)
+    (folder / "old").mkdir()
     expected = {}
     for language in LANGUAGES:
         texts = {name: name[0] * rng.randint(1, 9) for name in MENUS + ACTIONS}
         words = {"more": "More", "back": "Back", "main_menu": "Top"}
         words.update(titles=texts, labels=texts)
-        (folder / f"{language}.json").write_text(json.dumps(words))
+        write_words(folder, language, words)
         previous = old_pack(rng, language, tree, menu.get("main_menu_key", "0"))
         (folder / f"old/{language}.pack").write_bytes(previous)
         known, allowed = routes(previous), list(layouts(menu, words, "home", tree))
@@ -188,9 +179,9 @@ def try_case(rng, folder, is_keyed):
             by_line = any(menu.get("main_menu_key") in keys[1:] for keys, _ in known)
             seen["steered beside a route by the main menu"] += max(counts) > counts[0] and by_line
 
-    run = run_program(folder, menu)
+    run = run_program(folder, menu, "new", previous="old")
     if wrong := re.findall(r"WRONG ACTION: (\S+) .*, and now reaches (\w+)", run.stdout):
-        run = run_program(folder, {**menu, "reassigned": dict(wrong)})
+        run = run_program(folder, {**menu, "reassigned": dict(wrong)}, "new", previous="old")
     if None in expected.values():
         is_by_line = any(menu.get("main_menu_key") in pin.split("*")[1:] for pin in menu["pins"])
         reason = "presses the main_menu_key" if is_by_line else "can't be split"
@@ -204,15 +195,13 @@ def try_case(rng, folder, is_keyed):
         assert written == expected[language], f"{language}: {written ^ expected[language]}"
 
 
-seen = collections.Counter()
-for seed in range(400):
-    try:
-        try_case(random.Random(seed), Path(f"case{seed}"), is_keyed=seed >= 250)
-    except AssertionError as failure:
-        failure.add_note(f"with seed {seed}")
-        raise
-
-print(dict(seen))
 KINDS = ["steered", "not steered", "tied", "steered beside resplit", "no room"]
 KINDS += ["steered beside a route by the main menu"]
-assert all(seen[kind] >= 5 for kind in KINDS), "the cases should try each outcome"
+
+PLAIN_SEEDS = range(250)
+MAIN_MENU_KEY_SEEDS = range(250, 400)
+
+seen = collections.Counter()
+try_seeds(try_case, PLAIN_SEEDS)
+try_seeds(try_case, MAIN_MENU_KEY_SEEDS, is_keyed=True)
+expect_each_seen(seen, KINDS)
