@@ -138,8 +138,8 @@ table AddedLine | subject: Str {
   main_menu     | "the label main_menu"
 }
 
-// A mistake in the JSON is mended in a field, so its refusal spells that field's name. A mistake in
-// the words is refused by the line's own subject.
+// A field that's missing or damaged is named as the file spells it, as in "the label more". Wrong
+// words are named by their line, as in "the label of More". Users already know both messages.
 fn TranslationJson.added_label(self, line: AddedLine) -> UsedText {
   UsedText { ..UsedText(@fields.get(line.name), "the label {line.name}"), subject: line.subject }
 }
