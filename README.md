@@ -70,7 +70,7 @@ If you meant that change, add `"reassigned": {"2*9": "pay_rent"}` to the menu fi
 **These rules are checked on every pack before it's written,** and it's proved that a pack which passes keeps them. A failure would be a bug, and stops the program.
 - Every screen fits its limit, whatever allowed values are inserted.
 - Each pinned sequence reaches its action, and every action can be reached.
-- Back returns to the screen that the customer came from, and the first screen has no Back.
+- Back undoes any choice or More that opened a screen, and the first screen has no Back.
 - With `main_menu_key`, every screen but the first ends with Back and then the main menu line, whose key leads to the first screen. Only those two lines can lead there.
 - A menu's screens show its title and just its own choices, in order, each with its own key, label and destination.
 
@@ -80,7 +80,7 @@ If you meant that change, add `"reassigned": {"2*9": "pay_rent"}` to the menu fi
 - A menu's split fits and keeps its pins, and if none is found, none exists. Of a menu's splits that keep equally many routes, it has the fullest early screens.
 - No other layout that fits, and obeys the pins and `resplit`, keeps more previous routes. Routes that press 0 or use the main menu line aren't counted.
 - Before anything is saved, each pack in the previous folder is compared with its language's new one, or is reported as retired. No plain file there is skipped unless it was seen not to begin as a pack does.
-- The report has a line for each change of the three kinds above, except a way back whose screen is gone. A line is marked `WRONG ACTION` or `accepted` exactly when it should be.
+- The report has a line for each change of the three kinds above, except a way back whose screen is gone. A line is marked `WRONG ACTION` just if its keys now start another action, or `accepted` instead if `reassigned` covers that.
 - No pack is written until the whole report has been printed. None is written if a line is marked `WRONG ACTION`, or if an action or a language goes without being retired.
 
 **The rest is only tested,** and that includes what the proofs start from.
